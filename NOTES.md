@@ -1,0 +1,20 @@
+# Notes
+
+## Open questions
+- **Does a drop gain memories on the glass?** The spec says that a drop remembers where it has been,
+  and also that the order of joining never changes the facts. A route across the glass depends on
+  that order, so here a raindrop's memories are complete when it lands.
+- **Is "most" true when it's everyone?** Here it isn't. "Most" is more than half, but not all.
+- **Which memory is "the rare" one?** Here it's the one that the fewest inside the drop share. In a
+  tie, it's the stranger place, and anything from long ago is stranger than today's journey.
+
+## Rules that must always hold
+1. When a drop says all, most, half, both, neither, none or a number, that's exactly true of the
+   raindrops inside it.
+2. Merging never loses a memory or tells one twice, and never changes who had it or what they
+   thought of it.
+3. The same raindrops say the same things, whatever order they joined in.
+4. A drop tells a shared experience in one sentence, with any disagreement side by side, and keeps
+   its rarest memory for last.
+5. Whatever reaches the sill says farewell, once, for everyone inside it and for nobody else.
+6. Raindrops that have merged never come apart, and none vanishes from the glass except by the sill.
