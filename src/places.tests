@@ -1,0 +1,21 @@
+fn phrases() -> List<Text> {
+  var found = List<Text>()
+  for place in Place.all {
+    found.push(place.deed)
+    for feeling in Feeling.all { found.push(place.opinion(feeling)) }
+  }
+
+  found
+}
+
+test "no phrase can be mistaken for another" {
+  every_phrase = phrases()
+  for phrase in every_phrase {
+    expect every_phrase.count(other => other.contains(phrase)) == 1
+  }
+}
+
+test "no phrase has a counting word of its own, or a verb that depends on the count" {
+  banned = each("all", "most", "half", "both", "neither", "none", "one", "each", "was", "were")
+  for phrase in phrases() { expect not phrase.words().has(banned) }
+}
