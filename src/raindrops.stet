@@ -1,5 +1,6 @@
 // Single raindrops, as they fall from the sky. Nothing changes one after it's made.
 import random
+import ./english
 import ./places { Chapter, Feeling, Place }
 
 // There's one name for each letter, so that a player can type just the initial.
@@ -31,7 +32,7 @@ pub type Name =
   | yara
   | zed
 
-pub fn Name.title(self) -> Text { "{@name[..1].upper_ascii()}{@name[1..]}" }
+pub fn Name.title(self) -> Text { english.capitalized(@name) }
 
 // A Map, since a raindrop has just one opinion of a place.
 pub data Raindrop { name: Name, memories: Map<Place, Feeling> } where memories.size > 0
