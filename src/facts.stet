@@ -1,0 +1,107 @@
+// What the raindrops inside a drop know between them, before it's put into words.
+import ./places { Feeling, Place }
+import ./raindrops { Name, Raindrop }
+import ./shares { Share }
+
+// The raindrops that felt the same way about a place.
+pub data Camp { feeling: Feeling, names: List<Name> }
+
+// All that a drop has to say about one place. The largest camp is first.
+pub data Fact { place: Place, share: Share, camps: List<Camp> }
+
+pub fn visitor_count(members: [Raindrop], place: Place) -> Size {
+  members.count(member => member.remembers(place))
+}
+
+pub fn who_felt(members: [Raindrop], feeling: Feeling, place: Place) -> List<Name> {
+  claim result
+    == members.filter(member => member.memories.get(place) == feeling).map(member => member.name)
+
+  members.filter(member => member.felt(feeling, place)).map(member => member.name)
+}
+
+fn camps_at(members: [Raindrop], place: Place) -> List<Camp> {
+  // Each opinion that's held has one camp, which names exactly those who hold it.
+  claim every feeling: Feeling {
+    result.count(camp => camp.feeling == feeling) == Int(who_felt(members, feeling, place).size > 0)
+  }
+
+  claim every camp in result { camp.names == who_felt(members, camp.feeling, place) }
+
+  var camps = List<Camp>()
+  for at, feeling in Feeling.all {
+    invariant every other: Feeling {
+      camps.count(camp => camp.feeling == other)
+        == Int(Int(other) < at and who_felt(members, other, place).size > 0)
+    }
+
+    invariant every camp in camps { camp.names == who_felt(members, camp.feeling, place) }
+
+    names = who_felt(members, feeling, place)
+    if not names.is_empty() { camps.push(Camp { feeling, names }) }
+  }
+
+  camps.sort_by_int(camp => -camp.names.size)
+  camps
+}
+
+pub fn recall(members: [Raindrop], place: Place) -> Fact {
+  require members.size > 0
+  spec visitors = members.count(member => member.memories.has(place))
+  claim result.place == place and result.camps == camps_at(members, place)
+  claim shares.is_true(result.share, visitors, members.size - visitors)
+
+  share = shares.among(members, member => member.remembers(place))
+  Fact { place, share, camps: camps_at(members, place) }
+}
+
+// Returns the places that anyone inside remembers, from the everyday to the strange.
+pub fn remembered(members: [Raindrop]) -> List<Place> {
+  claim every place: Place {
+    result.count_of(place) == Int(members.any(member => member.memories.has(place)))
+  }
+
+  var known = List<Place>()
+  for at, place in Place.all {
+    invariant every other: Place {
+      known.count_of(other)
+        == Int(Int(other) < at and members.any(member => member.memories.has(other)))
+    }
+
+    if members.any(member => member.remembers(place)) { known.push(place) }
+  }
+
+  known
+}
+
+// Returns the choice that the fewest members remember. In a tie, that's the strangest.
+pub fn rarest(members: [Raindrop], choices: [Place]) -> Place {
+  require choices.size > 0
+  claim choices.has(result)
+  claim every place in choices {
+    visitor_count(members, result) <= visitor_count(members, place)
+  }
+
+  choices.min_by(place => (visitor_count(members, place), -Int(place))) else panic("no choices")
+}
+
+// Returns the places of an autobiography in the order that they're told: by chapter, with the most
+// widely shared first, except that the rarest of all is kept for last.
+pub fn outline(members: [Raindrop]) -> List<Place> {
+  require members.size > 0
+  claim every place: Place {
+    result.count_of(place) == Int(members.any(member => member.memories.has(place)))
+  }
+
+  claim result.last() is some(ending) and every place in result {
+    members.count(member => member.memories.has(ending))
+      <= members.count(member => member.memories.has(place))
+  }
+
+  known = remembered(members)
+  rare = rarest(members, known)
+  var order = known.filter(place => place != rare)
+  order.sort_by(place => (Int(place.chapter), -visitor_count(members, place)))
+  prove every place in order { known.has(place) }
+  order + [rare]
+}
