@@ -1,0 +1,79 @@
+// Puts a drop's facts into words. A speech is a list of paragraphs, and depends on nothing but the
+// raindrops inside the drop.
+import ./english
+import ./facts { Camp, Fact }
+import ./places { Place }
+import ./raindrops { Name, Raindrop }
+
+// A camp that's larger than this is counted, and not named.
+const max_named = 3
+
+pub fn roll_call(names: [Name]) -> Text { english.listed(names.map(name => name.title())) }
+
+pub fn names_of(members: [Raindrop]) -> List<Name> { members.map(member => member.name) }
+
+pub fn autobiography(members: [Raindrop]) -> List<Text> {
+  require members.size > 0
+
+  order = facts.outline(members)
+  ending = sentence(facts.recall(members, order[order.size - 1]))
+  var chapters = List<Text>()
+  for chapter in order[..order.size - 1].chunks_by(place => place.chapter) {
+    chapters.push(paragraph(members, chapter))
+  }
+
+  names = roll_call(names_of(members))
+  if members.size == 1 { return [(["I am {names}."] + chapters + [ending]).join(" ")] }
+  ["We are {names}."] + chapters + ["And there is this, which we have been saving. {ending}"]
+}
+
+fn paragraph(members: [Raindrop], chapter: [Place]) -> Text {
+  var sentences = List<Text>()
+  for turn, place in chapter { sentences.push(sentence(facts.recall(members, place), turn)) }
+  sentences.join(" ")
+}
+
+// Tells all of a fact in one sentence. `turn` is its place in a paragraph, and varies the wording.
+pub fn sentence(fact: Fact, turn: Size = 0) -> Text {
+  place = fact.place
+  subject = fact.share.subject()
+  deed = if turn == 0 { dated_deed(place) } else { copy place.deed }
+  match fact.camps {
+    [] => "{subject} {if fact.share is :not_me { "" } else { "ever " }}{place.deed}."
+    [camp] => {
+      opinion = place.opinion(camp.feeling)
+      match fact.share {
+        :me => "{subject} {deed}, and {opinion}."
+        :exactly(1) => "{singled_out(camp.names[0], turn)} {deed}, and {opinion}."
+        :both => "{subject} {deed}, and both {opinion}."
+        else => "{subject} {deed}, and each {opinion}."
+      }
+    }
+    else => "{subject} {deed}: {side_by_side(place, fact.camps)}."
+  }
+}
+
+pub fn dated_deed(place: Place) -> Text {
+  if place.chapter is :long_ago { "once {place.deed}" } else { place.deed }
+}
+
+fn singled_out(name: Name, turn: Size) -> Text {
+  match turn % 3 {
+    0 => "One of us, {name.title()},"
+    1 => "Only {name.title()}"
+    else => "{name.title()} alone"
+  }
+}
+
+fn side_by_side(place: Place, camps: [Camp]) -> Text {
+  require camps.size >= 2
+
+  views = camps.map(camp => "{speakers(camp)} {place.opinion(camp.feeling)}")
+  last = views.size - 1
+  "{views[..last].join(", ")}, {if last == 1 { "but" } else { "and" }} {views[last]}"
+}
+
+// A bare number, since "most" here could mean most of the drop or most of the place's visitors.
+fn speakers(camp: Camp) -> Text {
+  if camp.names.size <= max_named { roll_call(camp.names) } else { english.number(camp.names.size) }
+}
