@@ -1,0 +1,104 @@
+// Where each raindrop is. A drop isn't stored: it's whichever raindrops are at one spot. So a merge
+// only changes positions, and has no way to touch a memory or to record who joined first.
+import ./raindrops { Name, Raindrop }
+
+pub const columns = 7
+pub const rows = 8
+
+pub type Column = Int where 0 <= it < columns
+pub type Row = Int where 0 <= it < rows  // Row 0 is the top.
+pub data Spot { column: Column, row: Row }
+
+pub type Position = sky | glass(Spot) | sill
+
+pub type Window { pub readonly raindrops: List<Raindrop>, positions: [Position; Name.all.size] }
+  // Nothing that happens on the glass changes a raindrop or its memories.
+  claim every method { identical(@raindrops, old @raindrops) }
+  // Raindrops that have merged never come apart.
+  claim every method {
+    every a: Name, b: Name {
+      if (old self).position(a) is :glass(_) and (old self).position(a) == (old self).position(b) {
+        @position(a) == @position(b)
+      }
+    }
+  }
+  // A raindrop never goes back to the sky, or leaves the sill.
+  claim every method {
+    every name: Name {
+      match (old self).position(name) {
+        :sky => true
+        :glass(_) => @position(name) != :sky
+        :sill => @position(name) == :sill
+      }
+    }
+  }
+
+pub fn Window.new(take raindrops: List<Raindrop>) -> Window {
+  Window { raindrops, positions: [:sky; Name.all.size] }
+}
+
+pub fn Window.position(self, name: Name) -> Position { @positions[Int(name)] }
+
+// Returns the raindrops in the drop at a spot, or none of them if it's dry.
+pub fn Window.inside(self, spot: Spot) -> List<Raindrop> {
+  @raindrops.filter(raindrop => @position(raindrop.name) == :glass(spot))
+}
+
+pub fn Window.land(edit self, name: Name, spot: Spot) {
+  require @position(name) == :sky
+  claim every other: Name {
+    @position(other) == if other == name { :glass(spot) } else { (old self).position(other) }
+  }
+
+  @positions[Int(name)] = :glass(spot)
+}
+
+// Joins two drops, and returns where they meet. Water doesn't run uphill, so that's the lower spot.
+pub fn Window.merge(edit self, nudged: Spot, target: Spot) -> Spot {
+  require nudged != target
+  claim result == nudged or result == target
+  claim every name: Name {
+    was = (old self).position(name)
+    @position(name)
+      == if was == :glass(nudged) or was == :glass(target) { :glass(result) } else { was }
+  }
+
+  // The new drop holds each raindrop, with all of its memories, as often as the two did.
+  claim every raindrop: Raindrop {
+    @inside(result).count_of(raindrop)
+      == (old self).inside(nudged).count_of(raindrop) + (old self).inside(target).count_of(raindrop)
+  }
+
+  (mover, meeting) = if nudged.row > target.row { (target, nudged) } else { (nudged, target) }
+  @move(mover, :glass(meeting))
+  meeting
+}
+
+fn Window.move(edit self, from: Spot, to: Position) {
+  require to != :sky
+  claim every name: Name {
+    was = (old self).position(name)
+    @position(name) == if was == :glass(from) { to } else { was }
+  }
+
+  for edit position in @positions {
+    if position == :glass(from) { position = to }
+  }
+}
+
+// However two drops came about, if the same raindrops are in each, then `inside` gives the very
+// same list. That list is all that a speech is made from.
+pub proof fn order_of_joining_is_forgotten(a: Window, in_a: Spot, b: Window, in_b: Spot) {
+  require identical(a.raindrops, b.raindrops)
+  require every name: Name {
+    (a.position(name) == :glass(in_a)) == (b.position(name) == :glass(in_b))
+  }
+
+  claim identical(a.inside(in_a), b.inside(in_b))
+
+  filter_same(
+    a.raindrops,
+    raindrop => a.position(raindrop.name) == :glass(in_a),
+    raindrop => b.position(raindrop.name) == :glass(in_b),
+  )
+}
