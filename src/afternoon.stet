@@ -1,0 +1,107 @@
+// One wet afternoon: carries out the player's commands, and narrates what happens.
+import random
+import ./commands { Command, Misheard }
+import ./english
+import ./page { Page }
+import ./raindrops { Name }
+import ./voice
+import ./window { Spot, Window }
+
+const opening_drops = 7
+const landing_rows = 5  // Rain lands high on the glass, which leaves room to slide.
+
+const help = """
+  look                  see the window. (Ada+2) is Ada and two others
+  ask ada               hear a drop's life story
+  nudge ada to bram     join two drops, or more
+  quit                  draw the curtain
+
+  A drop answers to any name inside it, or just the initial: nudge a b c
+  """
+
+pub type Afternoon {
+  seed: u32,
+  pub readonly window: Window,
+  landing_spots: List<Spot>,  // where each raindrop will land, in the order of their names
+  pub readonly is_over: Bool = false,
+}
+
+// The player spoke to a raindrop that isn't on the glass.
+type Absent { name: Name }
+
+// All that's left to chance is settled here, so that nothing the player does can change a life.
+pub fn Afternoon.new(seed: u32) -> Afternoon {
+  var rng = random.new(seed), landing_spots = List<Spot>()
+  var pane = Window.new(raindrops.shower(edit rng))
+  for row in 0..landing_rows {
+    for column in 0..window.columns { landing_spots.push(Spot { column, row }) }
+  }
+
+  rng.shuffle(edit landing_spots)
+  for at, name in Name.all[..opening_drops] { pane.land(name, landing_spots[at]) }
+  Afternoon { seed, window: pane, landing_spots }
+}
+
+pub fn Afternoon.opening(self) -> Page {
+  var page = Page()
+  page.narrate("WHEN RAINDROPS SAY WE")
+  page.narrate(
+    "It is wet afternoon number {@seed}, and you have nowhere to be. "
+      + "The drops on the window look as if they have come a long way."
+  )
+  page.draw(@window)
+  page.verbatim("Try: ask ada    then: nudge ada to bram    or: help")
+  page
+}
+
+pub fn Afternoon.respond(edit self, line: [u8]) -> Page {
+  var page = Page()
+  @obey(commands.parse(line), edit page) catch e {
+    match e {
+      Misheard(misheard) => page.narrate(misheard.advice)
+      Absent(absent) => page.narrate("{absent.name.title()} is still somewhere overhead.")
+    }
+  }
+
+  page
+}
+
+fn Afternoon.obey(edit self, command: Command, edit page: Page) {
+  match command {
+    :look => page.draw(@window)
+    :help => page.verbatim(help)
+    :quit => {
+      page.narrate("You draw the curtain. Behind it, very quietly, the talk goes on.")
+      @is_over = true
+    }
+    :interview(name) => page.quote(voice.autobiography(@window.inside(@spot_of(name))))
+    :merge(names) => @merge(names, edit page)
+  }
+}
+
+fn Afternoon.spot_of(self, name: Name) -> Spot {
+  :glass(spot) = @window.position(name) else fail Absent { name }
+  spot
+}
+
+fn Afternoon.merge(edit self, names: [Name], edit page: Page) {
+  // Every name is looked up first, so that a mistake in the last one moves nothing.
+  var spots = List<Spot>()
+  for name in names { spots.push_unique(@spot_of(name)) }
+  if spots.size < 2 {
+    return page.narrate("That is one drop already. It wobbles politely.")
+  }
+
+  parties = english.listed(spots.map(spot => @label(spot)))
+  var meeting = spots[0]
+  for spot in spots[1..] { meeting = @window.merge(meeting, spot) }
+  page.narrate("{parties} tremble, touch, and are one drop. It clears its throat.")
+  page.quote(voice.autobiography(@window.inside(meeting)))
+}
+
+// What the narrator calls a drop. It takes a singular verb.
+fn Afternoon.label(self, spot: Spot) -> Text {
+  members = @window.inside(spot)
+  first = members[0].name.title()
+  if members.size == 1 { first } else { "{first}'s drop of {english.number(members.size)}" }
+}

@@ -1,0 +1,33 @@
+// Returns the reply to a line, without its layout.
+fn Afternoon.say(edit self, line: Str) -> Text {
+  printed = @respond(line).lines.join(" ")
+  printed.words().list().join(" ")
+}
+
+test "an afternoon opens with seven separate drops" (seed: u32) {
+  afternoon = Afternoon(seed)
+  for name in Name.all[..7] {
+    expect afternoon.window.inside(afternoon.spot_of(name)).size == 1
+  }
+
+  expect afternoon.spot_of(:hob) fails Absent { name: :hob }
+}
+
+test "a merged drop speaks at once, and then answers to each of its names" {
+  var afternoon = Afternoon(1)
+  expect afternoon.say("ask bram").starts_with("I am Bram.")
+  merged = afternoon.say("nudge cleo and ada to bram")
+  story = afternoon.say("ask ada")
+  expect story.starts_with("We are Ada, Bram and Cleo.")
+  expect merged
+    == "Cleo, Ada and Bram tremble, touch, and are one drop. It clears its throat. {story}"
+  expect afternoon.say("ask cleo") == story
+}
+
+test "a nudge that can't be done moves nothing" {
+  var afternoon = Afternoon(1)
+  before = afternoon.say("look")
+  expect afternoon.say("nudge ada bram zed") == "Zed is still somewhere overhead."
+  expect afternoon.say("nudge ada ada") == "That is one drop already. It wobbles politely."
+  expect afternoon.say("look") == before
+}

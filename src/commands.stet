@@ -1,0 +1,58 @@
+// Reads what the player typed. Case, punctuation and little words such as "the" don't matter.
+import ./raindrops { Name }
+
+pub type Command = look | help | quit | interview(Name) | merge(List<Name>)
+
+pub table Misheard | advice: Str {
+  verb             | "The rain patters on. Type help to see what you can do."
+  ask              | "Ask whom? Give one name from the window, as in: ask ada"
+  nudge            | "Nudge whom, and where? Use names from the window, as in: nudge ada to bram"
+}
+
+const little_words: List<Text> = ["and", "into", "the", "to", "toward", "towards", "with"]
+
+pub fn parse(line: [u8]) -> Command {
+  words = words_of(line)
+  verb = words.first() else fail Misheard.verb
+  rest = words[1..]
+  match verb {
+    "look" | "l" => :look
+    "help" | "?" => :help
+    "quit" | "exit" => :quit
+    "ask" | "interview" => parse_question(rest)
+    "nudge" | "merge" => parse_nudge(rest)
+    else => fail Misheard.verb
+  }
+}
+
+fn words_of(line: [u8]) -> List<Text> {
+  text = line.utf8_lossy().lower_ascii().replace(",", " ")
+  if text.trim() == "?" { return ["?"] }
+
+  var words = List<Text>()
+  for typed in text.words() {
+    word = typed.trim_chars(punctuation)
+    if not word.is_empty() and not little_words.has(word) { words.push(word) }
+  }
+
+  words
+}
+
+const punctuation = ascii_set(".?!\"'()")
+
+// A name can be given by its initial, or as the window shows it, as in "ada+2".
+fn name_of(word: Str) -> Name? {
+  (typed, _) = word.cut('+')
+  Name.all.first_where(name => typed == name.name or typed == name.name[..1])
+}
+
+fn parse_question(words: [Text]) -> Command {
+  [word] = words else fail Misheard.ask
+  :interview(name_of(word) else fail Misheard.ask)
+}
+
+fn parse_nudge(words: [Text]) -> Command {
+  names = words.filter_map(word => name_of(word))
+  if names.size < 2 or names.size < words.size { fail Misheard.nudge }
+  :merge(names)
+}
