@@ -3,7 +3,11 @@
 // The parts of a life, in the order that a drop tells them.
 pub type Chapter = rising | drifting | falling | long_ago
 
-pub type Feeling = love | fear | boredom
+pub table Feeling | deed: Str {
+  love            | "found something to love"
+  fear            | "took fright"
+  boredom         | "got bored"
+}
 
 // The rows run from the everyday to the strange, which settles a tie for the rarest memory.
 // `odds` is a place's weight within its chapter. Every deed and opinion has to read well after "I",

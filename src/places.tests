@@ -1,5 +1,5 @@
 fn phrases() -> List<Text> {
-  var found = List<Text>()
+  var found: List<Text> = Feeling.all.map(feeling => copy feeling.deed)
   for place in Place.all {
     found.push(place.deed)
     for feeling in Feeling.all { found.push(place.opinion(feeling)) }

@@ -2,8 +2,9 @@
 // raindrops inside the drop.
 import ./english
 import ./facts { Camp, Fact }
-import ./places { Place }
+import ./places { Feeling, Place }
 import ./raindrops { Name, Raindrop }
+import ./shares
 
 // A camp that's larger than this is counted, and not named.
 const max_named = 3
@@ -76,4 +77,12 @@ fn side_by_side(place: Place, camps: [Camp]) -> Text {
 // A bare number, since "most" here could mean most of the drop or most of the place's visitors.
 fn speakers(camp: Camp) -> Text {
   if camp.names.size <= max_named { roll_call(camp.names) } else { english.number(camp.names.size) }
+}
+
+// Says how many have had a feeling, anywhere at all.
+pub fn ever_felt(members: [Raindrop], feeling: Feeling) -> Text {
+  require members.size > 0
+
+  share = shares.among(members, member => member.memories.any((_, felt) => felt == feeling))
+  "{share.subject()} {feeling.deed}."
 }
