@@ -2,6 +2,7 @@
 import random
 import ./commands { Command, Misheard }
 import ./english
+import ./farewell
 import ./page { Page }
 import ./raindrops { Name }
 import ./voice
@@ -14,6 +15,7 @@ const help = """
   look                  see the window. (Ada+2) is Ada and two others
   ask ada               hear a drop's life story
   nudge ada to bram     join two drops, or more
+  nudge ada down        send a drop to the sill, with any that are in its way
   quit                  draw the curtain
 
   A drop answers to any name inside it, or just the initial: nudge a b c
@@ -26,8 +28,8 @@ pub type Afternoon {
   pub readonly is_over: Bool = false,
 }
 
-// The player spoke to a raindrop that isn't on the glass.
-type Absent { name: Name }
+// The player named a raindrop that isn't on the glass.
+type Absent = overhead(Name) | departed(Name)
 
 // All that's left to chance is settled here, so that nothing the player does can change a life.
 pub fn Afternoon.new(seed: u32) -> Afternoon {
@@ -59,7 +61,9 @@ pub fn Afternoon.respond(edit self, line: [u8]) -> Page {
   @obey(commands.parse(line), edit page) catch e {
     match e {
       Misheard(misheard) => page.narrate(misheard.advice)
-      Absent(absent) => page.narrate("{absent.name.title()} is still somewhere overhead.")
+      Absent(:overhead(name)) => page.narrate("{name.title()} is still somewhere overhead.")
+      Absent(:departed(name)) =>
+        page.narrate("{name.title()} is on the sill, and has said goodbye.")
     }
   }
 
@@ -76,12 +80,16 @@ fn Afternoon.obey(edit self, command: Command, edit page: Page) {
     }
     :interview(name) => page.quote(voice.autobiography(@window.inside(@spot_of(name))))
     :merge(names) => @merge(names, edit page)
+    :send_down(name) => @run(@spot_of(name), window.rows, edit page)
   }
 }
 
 fn Afternoon.spot_of(self, name: Name) -> Spot {
-  :glass(spot) = @window.position(name) else fail Absent { name }
-  spot
+  match @window.position(name) {
+    :glass(spot) => spot
+    :sky => fail Absent.overhead(name)
+    :sill => fail Absent.departed(name)
+  }
 }
 
 fn Afternoon.merge(edit self, names: [Name], edit page: Page) {
@@ -97,6 +105,29 @@ fn Afternoon.merge(edit self, names: [Name], edit page: Page) {
   for spot in spots[1..] { meeting = @window.merge(meeting, spot) }
   page.narrate("{parties} tremble, touch, and are one drop. It clears its throat.")
   page.quote(voice.autobiography(@window.inside(meeting)))
+}
+
+// Slides a drop down by as many as `steps` rows. This is the only way to the sill.
+fn Afternoon.run(edit self, start: Spot, steps: Int, edit page: Page) {
+  runner = @label(start)
+  var spot = start, met = List<Text>()
+  for _ in 0..steps {
+    ahead = window.below(spot)
+    if ahead is :glass(next) and not @window.inside(next).is_empty() { met.push(@label(next)) }
+    arrived = @window.slide(spot)
+    :glass(next) = ahead else {
+      page.narrate("{runner} runs down the glass{gathering(met)}, and reaches the sill.")
+      return page.quote(farewell.speech(arrived))
+    }
+
+    spot = next
+  }
+
+  page.narrate("{runner} slips a little lower{gathering(met)}.")
+}
+
+fn gathering(met: [Text]) -> Text {
+  if met.is_empty() { "" } else { ", taking in {english.listed(met)}" }
 }
 
 // What the narrator calls a drop. It takes a singular verb.

@@ -10,7 +10,7 @@ test "an afternoon opens with seven separate drops" (seed: u32) {
     expect afternoon.window.inside(afternoon.spot_of(name)).size == 1
   }
 
-  expect afternoon.spot_of(:hob) fails Absent { name: :hob }
+  expect afternoon.spot_of(:hob) fails :overhead(:hob)
 }
 
 test "a merged drop speaks at once, and then answers to each of its names" {
@@ -30,4 +30,15 @@ test "a nudge that can't be done moves nothing" {
   expect afternoon.say("nudge ada bram zed") == "Zed is still somewhere overhead."
   expect afternoon.say("nudge ada ada") == "That is one drop already. It wobbles politely."
   expect afternoon.say("look") == before
+}
+
+// In afternoon 1, Cleo is beneath Ada.
+test "a drop that's sent down says farewell for those that it met, and then is silent" {
+  var afternoon = Afternoon(1)
+  reply = afternoon.say("nudge ada down")
+  expect reply.starts_with("Ada runs down the glass, taking in Cleo, and reaches the sill. So this")
+  expect reply.contains("For Ada, who") and reply.contains("For Cleo, who")
+  expect reply.count("For ") == 2
+  expect afternoon.say(each("ask cleo", "nudge cleo down", "nudge bram to cleo"))
+    == "Cleo is on the sill, and has said goodbye."
 }

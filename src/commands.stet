@@ -1,12 +1,12 @@
 // Reads what the player typed. Case, punctuation and little words such as "the" don't matter.
 import ./raindrops { Name }
 
-pub type Command = look | help | quit | interview(Name) | merge(List<Name>)
+pub type Command = look | help | quit | interview(Name) | merge(List<Name>) | send_down(Name)
 
 pub table Misheard | advice: Str {
   verb             | "The rain patters on. Type help to see what you can do."
   ask              | "Ask whom? Give one name from the window, as in: ask ada"
-  nudge            | "Nudge whom, and where? Use names from the window, as in: nudge ada to bram"
+  nudge            | "Nudge whom, and where? Try: nudge ada to bram, or: nudge ada down"
 }
 
 const little_words: List<Text> = ["and", "into", "the", "to", "toward", "towards", "with"]
@@ -52,6 +52,10 @@ fn parse_question(words: [Text]) -> Command {
 }
 
 fn parse_nudge(words: [Text]) -> Command {
+  if words is [word, "down" | "sill"] | [word, "down", "sill"] {
+    return :send_down(name_of(word) else fail Misheard.nudge)
+  }
+
   names = words.filter_map(word => name_of(word))
   if names.size < 2 or names.size < words.size { fail Misheard.nudge }
   :merge(names)

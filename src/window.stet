@@ -74,6 +74,33 @@ pub fn Window.merge(edit self, nudged: Spot, target: Spot) -> Spot {
   meeting
 }
 
+// Returns what's one step down from a spot.
+pub fn below(spot: Spot) -> Position {
+  claim (result == :sill) == (spot.row == rows - 1)
+
+  if Row.of(spot.row + 1) is some(row) { :glass(Spot { ..spot, row }) } else { :sill }
+}
+
+// Moves a drop one step down, where it merges with any drop that's there. Returns the raindrops
+// that this brought to the sill.
+pub fn Window.slide(edit self, spot: Spot) -> List<Raindrop> {
+  claim every name: Name {
+    was = (old self).position(name)
+    @position(name) == if was == :glass(spot) { below(spot) } else { was }
+  }
+
+  claim every raindrop in @raindrops {
+    result.has(raindrop)
+      == (@position(raindrop.name) == :sill and (old self).position(raindrop.name) != :sill)
+  }
+
+  claim result == if below(spot) == :sill { (old self).inside(spot) } else { [] }
+
+  arriving = if below(spot) == :sill { @inside(spot) } else { [] }
+  @move(spot, below(spot))
+  arriving
+}
+
 fn Window.move(edit self, from: Spot, to: Position) {
   require to != :sky
   claim every name: Name {

@@ -31,3 +31,10 @@ test "every order of joining gives the same autobiography" {
   trio = window.merge(spots[0], pair)
   expect voice.autobiography(window.inside(trio)) == voice.autobiography([ada(), bram(), cleo()])
 }
+
+test "a sliding drop takes in what's beneath it, and only the last step reaches the sill" {
+  var window = three_drops()
+  for row in 0..rows - 1 { expect window.slide(Spot { column: 1, row }) == [] }
+  expect window.slide(Spot { column: 1, row: rows - 1 }) == [ada(), cleo()]
+  expect window.position(:ada) == :sill and window.position(:bram) == :glass(middle)
+}
