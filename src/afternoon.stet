@@ -9,13 +9,25 @@ import ./voice
 import ./window { Spot, Window }
 
 const opening_drops = 7
+const landings_per_wait = 2
+const heavy_size = 3  // A smaller drop clings to the glass until the rain stops.
+const rows_per_wait = 2
 const landing_rows = 5  // Rain lands high on the glass, which leaves room to slide.
+
+const arrivals: List<Text> = [
+  "lands with a tick",
+  "arrives, out of breath",
+  "blows in sideways",
+  "taps on the glass, and stays",
+  "lands, and looks about",
+]
 
 const help = """
   look                  see the window. (Ada+2) is Ada and two others
   ask ada               hear a drop's life story
   nudge ada to bram     join two drops, or more
   nudge ada down        send a drop to the sill, with any that are in its way
+  wait, or just Enter   let more rain land, and drops of three or more slide
   quit                  draw the curtain
 
   A drop answers to any name inside it, or just the initial: nudge a b c
@@ -73,6 +85,7 @@ pub fn Afternoon.respond(edit self, line: [u8]) -> Page {
 fn Afternoon.obey(edit self, command: Command, edit page: Page) {
   match command {
     :look => page.draw(@window)
+    :wait => @wait(edit page)
     :help => page.verbatim(help)
     :quit => {
       page.narrate("You draw the curtain. Behind it, very quietly, the talk goes on.")
@@ -81,6 +94,16 @@ fn Afternoon.obey(edit self, command: Command, edit page: Page) {
     :interview(name) => page.quote(voice.autobiography(@window.inside(@spot_of(name))))
     :merge(names) => @merge(names, edit page)
     :send_down(name) => @run(@spot_of(name), window.rows, edit page)
+  }
+
+  if @window.still_overhead().is_empty() and @window.wet_spots().is_empty() {
+    page.narrate(
+      "The glass is clear, and the sun comes out. The puddle on the sill has one thing to add."
+    )
+    page.quote(farewell.last_word(@window.raindrops))
+    @is_over = true
+  } else if command is :wait {
+    page.draw(@window)
   }
 }
 
@@ -105,6 +128,42 @@ fn Afternoon.merge(edit self, names: [Name], edit page: Page) {
   for spot in spots[1..] { meeting = @window.merge(meeting, spot) }
   page.narrate("{parties} tremble, touch, and are one drop. It clears its throat.")
   page.quote(voice.autobiography(@window.inside(meeting)))
+}
+
+fn Afternoon.wait(edit self, edit page: Page) {
+  spots = @window.wet_spots()
+  if @window.still_overhead().is_empty() {
+    if spots.first() is some(highest) { @run(highest, window.rows, edit page) }
+    return
+  }
+
+  // The lowest goes first, so that no drop is carried along and then moved again.
+  for spot in spots.reversed() {
+    if @window.inside(spot).size >= heavy_size { @run(spot, rows_per_wait, edit page) }
+  }
+
+  @rain(edit page)
+}
+
+fn Afternoon.rain(edit self, edit page: Page) {
+  var news = List<Text>()
+  for name in @window.still_overhead().first_items(landings_per_wait) {
+    spot = @landing_spots[Int(name)]
+    news.push(
+      if @window.inside(spot).is_empty() {
+        "{name.title()} {arrivals[Int(name) % arrivals.size]}."
+      } else {
+        "{name.title()} lands right on {@label(spot)}, and is taken in."
+      }
+    )
+    @window.land(name, spot)
+  }
+
+  if @window.still_overhead().is_empty() {
+    news.push("That was the last of the rain. Now, if you wait, the drops will let go one by one.")
+  }
+
+  page.narrate(news.join(" "))
 }
 
 // Slides a drop down by as many as `steps` rows. This is the only way to the sill.

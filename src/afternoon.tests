@@ -42,3 +42,24 @@ test "a drop that's sent down says farewell for those that it met, and then is s
   expect afternoon.say(each("ask cleo", "nudge cleo down", "nudge bram to cleo"))
     == "Cleo is on the sill, and has said goodbye."
 }
+
+test "while it rains, a wait lands two raindrops and moves only the heavy drops" {
+  var afternoon = Afternoon(1)
+  _ = afternoon.say("nudge dot gus eli")
+  _ = afternoon.say("nudge ada fern")
+  heavy = afternoon.spot_of(:dot)
+  light = afternoon.spot_of(:ada)
+  expect afternoon.say("wait").starts_with("Dot's drop of three slips a little lower. Hob ")
+  expect afternoon.spot_of(:dot) == Spot { ..heavy, row: heavy.row + 2 }
+  expect afternoon.spot_of(:ada) == light
+  expect afternoon.window.still_overhead() == Name.all[9..]
+}
+
+test "an afternoon that's only watched comes to an end" (seed: u32) {
+  var afternoon = Afternoon(seed), reply = ""
+  for _ in 0..10 + window.columns {
+    if not afternoon.is_over { reply = afternoon.say("") }
+  }
+
+  expect afternoon.is_over and reply.ends_with("All of us came to your window.")
+}

@@ -1,7 +1,7 @@
 // Reads what the player typed. Case, punctuation and little words such as "the" don't matter.
 import ./raindrops { Name }
 
-pub type Command = look | help | quit | interview(Name) | merge(List<Name>) | send_down(Name)
+pub type Command = look | wait | help | quit | interview(Name) | merge(List<Name>) | send_down(Name)
 
 pub table Misheard | advice: Str {
   verb             | "The rain patters on. Type help to see what you can do."
@@ -12,11 +12,14 @@ pub table Misheard | advice: Str {
 const little_words: List<Text> = ["and", "into", "the", "to", "toward", "towards", "with"]
 
 pub fn parse(line: [u8]) -> Command {
+  if line.trim().is_empty() { return :wait }
+
   words = words_of(line)
   verb = words.first() else fail Misheard.verb
   rest = words[1..]
   match verb {
     "look" | "l" => :look
+    "wait" | "w" => :wait
     "help" | "?" => :help
     "quit" | "exit" => :quit
     "ask" | "interview" => parse_question(rest)

@@ -1,4 +1,5 @@
 expect parse("look") == :look
+expect parse(each("wait", "", " ")) == :wait
 expect parse(" ? ") == :help
 expect parse("Ask Ada.") == :interview(:ada)
 expect parse("ask (Bram+2)") == :interview(:bram)

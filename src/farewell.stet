@@ -42,6 +42,17 @@ pub fn speech(members: [Raindrop]) -> List<Text> {
     + [reckoning(members), goodbye(members)]
 }
 
+// What the puddle says when the whole afternoon's rain has reached it.
+pub fn last_word(members: [Raindrop]) -> List<Text> {
+  require members.size > 0
+
+  known = facts.remembered(members)
+  commonest = known.max_by(place => facts.visitor_count(members, place)) else panic("no memories")
+  share = facts.recall(members, commonest).share
+  everyone = shares.among(members, _ => true)
+  ["{share.subject()} {voice.dated_deed(commonest)}. {everyone.subject()} came to your window."]
+}
+
 fn deed_and_opinion(tribute: Tribute) -> Text {
   "{voice.dated_deed(tribute.place)}, and {tribute.place.opinion(tribute.feeling)}"
 }

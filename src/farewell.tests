@@ -27,3 +27,6 @@ test "a drop that has been everywhere has no regret" {
   expect reckoning([ada(), traveller])
     == "Both of us found something to love. One of us took fright. One of us got bored."
 }
+
+expect last_word([ada(), bram(), raindrop(:dot, [(:fog, :fear)])])
+  == ["Most of us rose from the sea. All of us came to your window."]

@@ -44,6 +44,20 @@ pub fn Window.inside(self, spot: Spot) -> List<Raindrop> {
   @raindrops.filter(raindrop => @position(raindrop.name) == :glass(spot))
 }
 
+// Returns the spots that have a drop, from the top row down.
+pub fn Window.wet_spots(self) -> List<Spot> {
+  var spots = List<Spot>()
+  for position in @positions {
+    if position is :glass(spot) { spots.push_unique(spot) }
+  }
+
+  spots.sorted_by(spot => (spot.row, spot.column))
+}
+
+pub fn Window.still_overhead(self) -> List<Name> {
+  Name.all.filter(name => @position(name) == :sky)
+}
+
 pub fn Window.land(edit self, name: Name, spot: Spot) {
   require @position(name) == :sky
   claim every other: Name {
