@@ -43,6 +43,10 @@ pub fn Raindrop.felt(self, feeling: Feeling, place: Place) -> Bool {
   @memories.get(place) == feeling
 }
 
+pub fn Raindrop.ever_felt(self, feeling: Feeling) -> Bool {
+  @memories.any((_, felt) => felt == feeling)
+}
+
 // Returns a raindrop for each name, in alphabetical order.
 pub fn shower(edit rng: random.Rng) -> List<Raindrop> {
   claim result.size == Name.all.size

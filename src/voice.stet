@@ -83,6 +83,6 @@ fn speakers(camp: Camp) -> Text {
 pub fn ever_felt(members: [Raindrop], feeling: Feeling) -> Text {
   require members.size > 0
 
-  share = shares.among(members, member => member.memories.any((_, felt) => felt == feeling))
+  share = shares.among(members, member => member.ever_felt(feeling))
   "{share.subject()} {feeling.deed}."
 }
