@@ -1,9 +1,11 @@
 // One wet afternoon: carries out the player's commands, and narrates what happens.
 import random
-import ./commands { Command, Misheard }
+import ./commands { Command, Misheard, Topic }
 import ./english
 import ./farewell
+import ./interview { Subject }
 import ./page { Page }
+import ./places { Feeling, Place }
 import ./raindrops { Name }
 import ./voice
 import ./window { Spot, Window }
@@ -23,12 +25,15 @@ const arrivals: List<Text> = [
 ]
 
 const help = """
-  look                  see the window. (Ada+2) is Ada and two others
-  ask ada               hear a drop's life story
-  nudge ada to bram     join two drops, or more
-  nudge ada down        send a drop to the sill, with any that are in its way
-  wait, or just Enter   let more rain land, and drops of three or more slide
-  quit                  draw the curtain
+  look                    see the window. (Ada+2) is Ada and two others
+  ask ada                 hear a drop's life story
+  ask ada about the sea   or about fear, or about bram
+  ask about the sea       put a question to the whole window
+  topics                  see what there is to ask about
+  nudge ada to bram       join two drops, or more
+  nudge ada down          send a drop to the sill, with any in its way
+  wait, or just Enter     more rain lands, and drops of three or more slide
+  quit                    draw the curtain
 
   A drop answers to any name inside it, or just the initial: nudge a b c
   """
@@ -87,11 +92,15 @@ fn Afternoon.obey(edit self, command: Command, edit page: Page) {
     :look => page.draw(@window)
     :wait => @wait(edit page)
     :help => page.verbatim(help)
+    :topics => list_topics(edit page)
     :quit => {
       page.narrate("You draw the curtain. Behind it, very quietly, the talk goes on.")
       @is_over = true
     }
     :interview(name) => page.quote(voice.autobiography(@window.inside(@spot_of(name))))
+    :ask(name, topic) =>
+      page.quote([interview.answer(@window.inside(@spot_of(name)), @subject(topic))])
+    :ask_everyone(topic) => @ask_everyone(@subject(topic), edit page)
     :merge(names) => @merge(names, edit page)
     :send_down(name) => @run(@spot_of(name), window.rows, edit page)
   }
@@ -112,6 +121,35 @@ fn Afternoon.spot_of(self, name: Name) -> Spot {
     :glass(spot) => spot
     :sky => fail Absent.overhead(name)
     :sill => fail Absent.departed(name)
+  }
+}
+
+fn list_topics(edit page: Page) {
+  page.narrate("Places: {Place.all.map(place => place.name).join(", ")}.")
+  page.narrate("Feelings: {Feeling.all.map(feeling => feeling.name).join(", ")}.")
+  page.narrate("Or any raindrop that has landed, even one that is inside the drop you ask.")
+}
+
+fn Afternoon.subject(self, topic: Topic) -> Subject {
+  match topic {
+    :place(place) => :place(place)
+    :feeling(feeling) => :feeling(feeling)
+    :name(name) if @window.position(name) == :sky => fail Absent.overhead(name)
+    :name(name) => :raindrop(@window.raindrops[Int(name)])
+  }
+}
+
+fn Afternoon.ask_everyone(self, subject: Subject, edit page: Page) {
+  spots = @window.wet_spots()
+  speakers = spots.filter(spot => interview.concerns(@window.inside(spot), subject))
+  for spot in speakers {
+    page.quote(["{@label(spot)}: {interview.answer(@window.inside(spot), subject)}"])
+  }
+
+  if speakers.is_empty() {
+    page.narrate("Nobody on the glass knows anything about that.")
+  } else if speakers.size < spots.size {
+    page.narrate("Nobody else has anything to add.")
   }
 }
 

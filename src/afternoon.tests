@@ -63,3 +63,21 @@ test "an afternoon that's only watched comes to an end" (seed: u32) {
 
   expect afternoon.is_over and reply.ends_with("All of us came to your window.")
 }
+
+test "a question to the whole window is answered by those that it concerns" {
+  var afternoon = Afternoon(1)
+  _ = afternoon.say("nudge ada to bram")
+  expect afternoon.say("ask about the cave")
+    == "Ada's drop of two: One of us, Bram, once hung from the roof of a cave, and found the stalactite slow going. "
+      + "Cleo: I once hung from the roof of a cave, and loved the echo. "
+      + "Nobody else has anything to add."
+  expect afternoon.say("ask about the comet") == "Nobody on the glass knows anything about that."
+}
+
+test "a raindrop can be talked about once it has landed, and after it has gone" {
+  var afternoon = Afternoon(1)
+  expect afternoon.say("ask bram about zed") == "Zed is still somewhere overhead."
+  _ = afternoon.say("nudge cleo down")
+  expect afternoon.say("ask bram about cleo")
+    == "I once hung from the roof of a cave. So did Cleo, who loved the echo."
+}

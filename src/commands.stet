@@ -1,14 +1,29 @@
 // Reads what the player typed. Case, punctuation and little words such as "the" don't matter.
+import ./places { Feeling, Place }
 import ./raindrops { Name }
 
-pub type Command = look | wait | help | quit | interview(Name) | merge(List<Name>) | send_down(Name)
+pub type Topic = place(Place) | feeling(Feeling) | name(Name)
+
+pub type Command =
+  | look
+  | wait
+  | help
+  | topics
+  | quit
+  | interview(Name)
+  | ask(Name, Topic)
+  | ask_everyone(Topic)
+  | merge(List<Name>)
+  | send_down(Name)
 
 pub table Misheard | advice: Str {
   verb             | "The rain patters on. Type help to see what you can do."
-  ask              | "Ask whom? Give one name from the window, as in: ask ada"
+  ask              | "Ask whom? Give one name from the window, as in: ask ada, or: ask ada about the sea"
+  topic            | "That means nothing to a raindrop. Type topics to see what does."
   nudge            | "Nudge whom, and where? Try: nudge ada to bram, or: nudge ada down"
 }
 
+const punctuation = ascii_set(".?!\"'()")
 const little_words: List<Text> = ["and", "into", "the", "to", "toward", "towards", "with"]
 
 pub fn parse(line: [u8]) -> Command {
@@ -21,6 +36,7 @@ pub fn parse(line: [u8]) -> Command {
     "look" | "l" => :look
     "wait" | "w" => :wait
     "help" | "?" => :help
+    "topics" => :topics
     "quit" | "exit" => :quit
     "ask" | "interview" => parse_question(rest)
     "nudge" | "merge" => parse_nudge(rest)
@@ -41,8 +57,6 @@ fn words_of(line: [u8]) -> List<Text> {
   words
 }
 
-const punctuation = ascii_set(".?!\"'()")
-
 // A name can be given by its initial, or as the window shows it, as in "ada+2".
 fn name_of(word: Str) -> Name? {
   (typed, _) = word.cut('+')
@@ -50,8 +64,39 @@ fn name_of(word: Str) -> Name? {
 }
 
 fn parse_question(words: [Text]) -> Command {
-  [word] = words else fail Misheard.ask
-  :interview(name_of(word) else fail Misheard.ask)
+  match words {
+    ["about", ..] => :ask_everyone(parse_topic(words[1..]))
+    ["everyone" | "everybody" | "all", ..] => :ask_everyone(parse_topic(words[1..]))
+    [word] => :interview(name_of(word) else fail Misheard.ask)
+    [word, ..] => :ask(name_of(word) else fail Misheard.ask, parse_topic(words[1..]))
+    [] => fail Misheard.ask
+  }
+}
+
+fn parse_topic(phrase: [Text]) -> Topic {
+  words = phrase.filter(word => word != "about")
+
+  // An initial only counts by itself, or "a whale" would be Ada.
+  if words is [word] and name_of(word) is some(name) { return :name(name) }
+  for word in words {
+    if Place.from_name(word) is some(place) { return :place(place) }
+    if Feeling.from_name(word) is some(feeling) { return :feeling(feeling) }
+    if Name.from_name(word) is some(name) { return :name(name) }
+  }
+
+  // A player may pick up on any detail of a story, such as "the salt", if it belongs to one place.
+  for word in words {
+    if word.size >= 4 and Place.all.filter(place => mentions(place, word)) is [place] {
+      return :place(place)
+    }
+  }
+
+  fail Misheard.topic
+}
+
+fn mentions(place: Place, word: Str) -> Bool {
+  place.deed.words().has(word)
+    or Feeling.all.any(feeling => place.opinion(feeling).words().has(word))
 }
 
 fn parse_nudge(words: [Text]) -> Command {

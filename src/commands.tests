@@ -7,6 +7,20 @@ expect parse("nudge a b") == :merge([:ada, :bram])
 expect parse("nudge Ada,Zed and Cleo into Bram!") == :merge([:ada, :zed, :cleo, :bram])
 expect parse("nudge ada {each("down", "to the sill", "down to the sill")}") == :send_down(:ada)
 
+expect parse("ask ada about {each("a whale", "the Whale?", "that whale you met")}")
+  == :ask(:ada, :place(:whale))
+
+expect parse("ask ada about the salt") == :ask(:ada, :place(:sea))
+expect parse("ask a fear") == :ask(:ada, :feeling(:fear))
+expect parse("ask a about b") == :ask(:ada, :name(:bram))
+expect parse("ask {each("", "everyone")} about tea") == :ask_everyone(:place(:tea))
+
+test "every place can be asked about by its name" {
+  place = each(Place.all)
+  expect parse("ask ada about the {place.name}") == :ask(:ada, :place(place))
+}
+
+expect parse("ask ada about {each("", "a pizza", "loved")}") fails :topic
 expect parse("dance") fails :verb
 expect parse([0xff, 0xfe]) fails :verb
 expect parse("ask") fails :ask
