@@ -33,9 +33,15 @@ pub fn speech(members: [Raindrop]) -> List<Text> {
     ]
   }
 
-  toasts = honoured.map(
-    tribute => "For {tribute.name.title()}, who {deed_and_opinion(tribute)}: {wish(tribute)}."
-  )
+  var toasts = List<Text>()
+  for at, tribute in honoured {
+    // Raindrops that felt alike take the wishes in turn, so that they don't all get the same one.
+    turn = temperament(members) + honoured[..at].count(other => other.feeling == tribute.feeling)
+    toasts.push(
+      "For {tribute.name.title()}, who {deed_and_opinion(tribute)}: {wish(tribute.feeling, turn)}."
+    )
+  }
+
   everyone = shares.among(members, _ => true).subject()
   ["So this is the sill. {everyone} made it, and there is just time to say a few words."]
     + toasts
@@ -57,22 +63,38 @@ fn deed_and_opinion(tribute: Tribute) -> Text {
   "{voice.dated_deed(tribute.place)}, and {tribute.place.opinion(tribute.feeling)}"
 }
 
-// The wish goes by the name, so that a long farewell varies.
-fn wish(tribute: Tribute) -> Str { wishes(tribute.feeling, Int(tribute.name) % 4) }
+// Chooses among wordings. It differs from drop to drop, but depends only on who's inside.
+fn temperament(members: [Raindrop]) -> Size { members.sum(member => 7 * Int(member.name) + 3) }
 
-table wishes(feeling: Feeling, variation: Int) -> Str {
-  :love    | 0 => "may it happen again"
-  :love    | 1 => "you had the right idea"
-  :love    | 2 => "we are sweeter for it"
-  :love    | _ => "tell it once more on the way down"
-  :fear    | 0 => "it is over now"
-  :fear    | 1 => "you came anyway"
-  :fear    | 2 => "we have got you"
-  :fear    | _ => "the rest is only a step"
-  :boredom | 0 => "may the gutter surprise you"
-  :boredom | 1 => "somebody had to have standards"
-  :boredom | 2 => "thank you for staying to the end"
-  :boredom | _ => "we hope that this was better"
+fn wish(feeling: Feeling, turn: Size) -> Text {
+  choices = match feeling {
+    :love => [
+      "may it happen again",
+      "you had the right idea",
+      "we are sweeter for it",
+      "tell it again on the way down",
+      "we can almost remember it ourselves",
+      "keep hold of that",
+    ]
+    :fear => [
+      "it is over now",
+      "you came anyway",
+      "we have got you",
+      "the rest is only a step",
+      "you may shut your eyes for this bit",
+      "it never did catch you",
+    ]
+    :boredom => [
+      "may the gutter surprise you",
+      "somebody had to have standards",
+      "thank you for staying to the end",
+      "we hope that this was better",
+      "your sighs will be missed",
+      "something is about to happen",
+    ]
+  }
+
+  choices[turn % choices.size]
 }
 
 // Sums up what they felt, and mentions something that nobody got to do.
@@ -85,19 +107,25 @@ fn reckoning(members: [Raindrop]) -> Text {
   sentences.join(" ")
 }
 
-// Which of the unvisited places is missed depends on who's inside, so that farewells differ.
 fn regret(members: [Raindrop]) -> Place? {
   unvisited = Place.all.filter(place => facts.visitor_count(members, place) == 0)
   if unvisited.is_empty() { return none }
-  unvisited[members.sum(member => 7 * Int(member.name) + 3) % unvisited.size]
+  unvisited[temperament(members) % unvisited.size]
 }
 
-fn goodbye(members: [Raindrop]) -> Str {
-  match members.size {
-    1 => "Goodbye, window. Thank you for looking."
-    2 => "It was good not to do the last part alone. Goodbye, window."
-    3..=5 => "We met on a window, and it was long enough. Goodbye."
-    6..=12 => "We are not sure any more whose turn it is to speak. Goodbye, goodbye."
-    else => "We came as weather, and we leave as a small river. Look for us in the spring."
-  }
+fn goodbye(members: [Raindrop]) -> Str { last_lines(members.size, temperament(members) % 3) }
+
+table last_lines(size: Int, variation: Int) -> Str {
+  1      | 0 => "It was a good pane, as panes go. Goodbye."
+  1      | 1 => "I was small, but I was the right shape. Goodbye."
+  1      | _ => "Goodbye, window. Thank you for looking."
+  2      | 0 => "It was good not to do the last part alone. Goodbye, window."
+  2      | 1 => "We had only just got used to saying we. Goodbye."
+  2      | _ => "After you. No, after you. Oh. Goodbye."
+  3..=6  | 0 => "We met on a window, and it was long enough. Goodbye."
+  3..=6  | 1 => "Your room looked warm. We enjoyed having it upside down inside us. Goodbye."
+  3..=6  | _ => "If the garden smells good tomorrow, that will be us. Goodbye."
+  7..=13 | 0 => "We are not sure any more whose turn it is to speak. Goodbye, goodbye."
+  7..=13 | _ => "We used to be strangers, and now we are nearly a spoonful. Goodbye."
+  _      | _ => "We came as weather, and we leave as a small river. Look for us in the spring."
 }

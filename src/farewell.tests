@@ -5,8 +5,8 @@ test "a drop says a word for each raindrop inside it" {
     "So this is the sill. All of us made it, and there is just time to say a few words.",
     "For Ada, who fell past the church clock, and jumped when it struck: it is over now.",
     "For Bram, who once sat in a forgotten cup of tea, and got tired of waiting: "
-      + "somebody had to have standards.",
-    "For Cleo, who once passed through a dinosaur, and never forgot the teeth: we have got you.",
+      + "may the gutter surprise you.",
+    "For Cleo, who once passed through a dinosaur, and never forgot the teeth: you came anyway.",
     "All of us found something to love. All of us took fright. Most of us got bored. "
       + "None of us ever lay at the bottom of a well. Next time, perhaps.",
     "We met on a window, and it was long enough. Goodbye.",

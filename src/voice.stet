@@ -29,9 +29,35 @@ pub fn autobiography(members: [Raindrop]) -> List<Text> {
 }
 
 fn paragraph(members: [Raindrop], chapter: [Place]) -> Text {
+  told = chapter.map(place => facts.recall(members, place))
+  if members.size == 2 and told is [first, second] and separate_ways(first, second) is some(text) {
+    return text
+  }
+
   var sentences = List<Text>()
-  for turn, place in chapter { sentences.push(sentence(facts.recall(members, place), turn)) }
+  for turn, fact in told { sentences.push(sentence(fact, turn)) }
   sentences.join(" ")
+}
+
+// Tells a chapter that the two raindrops of a pair spent apart, or returns none if they didn't.
+fn separate_ways(first: Fact, second: Fact) -> Text? {
+  (name, life) = try lone_memory(first)
+  (other_name, other_life) = try lone_memory(second)
+  if name == other_name { return none }
+
+  (one, other) = (name.title(), other_name.title())
+  match first.place.chapter {
+    :rising => "One of us, {one}, {life}. The other, {other}, {other_life}."
+    :drifting => "Then {one} {life}. Miles away, {other} {other_life}."
+    :falling => "On the way down, {one} {life}. Meanwhile {other} {other_life}."
+    :long_ago => "Long ago, {one} {life}. Somewhere else, {other} {other_life}."
+  }
+}
+
+fn lone_memory(fact: Fact) -> (Name, Text)? {
+  [camp] = fact.camps else return none
+  [name] = camp.names else return none
+  (name, "{fact.place.deed}, and {fact.place.opinion(camp.feeling)}")
 }
 
 // Tells all of a fact in one sentence. `turn` is its place in a paragraph, and varies the wording.

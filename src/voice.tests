@@ -38,3 +38,13 @@ test "a large camp is counted, and small ones are named" {
     == "All of us rose from the sea: five loved the salt, Bram feared the dark underneath, "
       + "and Cleo found it repetitive."
 }
+
+test "a pair tells the chapters that it spent apart as one and the other" {
+  expect autobiography([ada(), cleo()])[1..4] == [
+    "One of us, Ada, rose from the sea, and loved the salt. "
+      + "The other, Cleo, steamed off a horse, and loved the gallop.",
+    "Both of us crossed the hills in a long grey cloud, and both liked the company.",
+    "On the way down, Ada fell past the church clock, and jumped when it struck. "
+      + "Meanwhile Cleo bounced off a crow, and admired the feathers.",
+  ]
+}
