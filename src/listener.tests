@@ -1,0 +1,195 @@
+// A doubtful listener, who hears only a drop's words, and checks them against the raindrops inside.
+// It knows the phrase book, but uses none of the code that counts or composes.
+import random
+import ./farewell
+import ./interview
+import ./places { Feeling, Place }
+import ./raindrops { Name, Raindrop }
+import ./voice
+
+const numbers = "zero one two three four five six seven eight nine ten eleven twelve thirteen "
+  + "fourteen fifteen sixteen seventeen eighteen nineteen twenty twenty-one twenty-two "
+  + "twenty-three twenty-four twenty-five twenty-six"
+
+fn sentences_of(speech: [Text]) -> List<Text> {
+  whole = speech.join(" ")
+  whole.split('.').filter(part => not part.is_blank()).map(part => copy part.trim())
+}
+
+fn words_of(phrase: Str) -> List<Text> {
+  plain = phrase.replace(",", " ").lower_ascii()
+  plain.words().map(word => copy word)
+}
+
+fn names_in(phrase: Str) -> List<Name> { words_of(phrase).filter_map(word => Name.from_name(word)) }
+
+fn those(members: [Raindrop], holds: fn(Raindrop) -> Bool) -> List<Name> {
+  members.filter(holds).map(member => member.name)
+}
+
+// Checks that a subject, such as "Most of us" or "Only Ada", is true of exactly these raindrops.
+fn check_subject(subject: Str, who: [Name], total: Int) {
+  words = words_of(subject)
+  named = names_in(subject)
+  count = who.size
+  if not named.is_empty() { expect named == who }
+  if words is [word, "of", "us", ..] {
+    expect match word {
+      "all" => count == total and total > 2
+      "both" => count == 2 and total == 2
+      "most" => 2 * count > total and count < total
+      "half" => 2 * count == total
+      "none" => count == 0 and total > 2
+      "neither" => count == 0 and total == 2
+      else => numbers.words().get(count) == word
+    }
+  } else if words is ["i", ..] {
+    expect total == 1 and count == Int(not words.has("never"))
+  } else if named.is_empty() {
+    expect words is [word] and numbers.words().get(count) == word
+  }
+}
+
+// Checks a sentence that claims to be the whole truth about a place.
+fn check_place(sentence: Str, place: Place, members: [Raindrop]) {
+  (subject, some(views)) = sentence.cut_text(place.deed) else panic("not about {place}: {sentence}")
+  check_subject(subject, those(members, member => member.memories.has(place)), members.size)
+  for feeling in Feeling.all {
+    who = those(members, member => member.memories.get(place) == feeling)
+    expect views.count(place.opinion(feeling)) == Int(who.size > 0)
+    if who.size == 0 { continue }
+
+    if views.starts_with(":") {
+      check_subject(holders(views[1..], place, feeling), who, members.size)
+    } else {
+      expect who == those(members, member => member.memories.has(place))
+      expect not words_of(views).has("both") or who.size == 2
+    }
+  }
+}
+
+// Returns the words between an opinion and the one before it.
+fn holders(views: Str, place: Place, feeling: Feeling) -> Str {
+  var before = views.cut_text(place.opinion(feeling)).0
+  for other in Feeling.all { before = before.cut_text(place.opinion(other)).1 else before }
+  before.trim_prefix(",").trim().trim_prefix("but ").trim_prefix("and ")
+}
+
+fn check_autobiography(members: [Raindrop]) {
+  sentences = sentences_of(voice.autobiography(members))
+  expect names_in(sentences[0]) == those(members, _ => true)
+
+  ending = Place.all.first_where(place => sentences[sentences.size - 1].contains(place.deed))
+    else panic("it doesn't end with a memory")
+  for place in Place.all {
+    visitors = members.count(member => member.memories.has(place))
+    told = sentences.filter(sentence => sentence.contains(place.deed))
+    expect told.size == Int(visitors > 0)
+    if told is [sentence] {
+      check_place(sentence, place, members)
+      expect visitors >= members.count(member => member.memories.has(ending))
+    }
+  }
+}
+
+fn check_feeling(sentences: [Text], feeling: Feeling, members: [Raindrop]) {
+  [sentence] = sentences.filter(sentence => sentence.ends_with(feeling.deed))
+    else panic("{feeling} isn't summed up once")
+  who = those(members, member => member.memories.values().has(feeling))
+  check_subject(sentence.trim_suffix(feeling.deed), who, members.size)
+}
+
+fn check_answers(members: [Raindrop]) {
+  for place in Place.all {
+    sentences = sentences_of([interview.answer(members, :place(place))])
+    check_place(sentences[0], place, members)
+    for aside in sentences[1..] {
+      expect names_in(aside) == those(members, member => member.memories.has(place))
+    }
+  }
+
+  for feeling in Feeling.all {
+    sentences = sentences_of([interview.answer(members, :feeling(feeling))])
+    check_feeling(sentences, feeling, members)
+    for place in Place.all {
+      who = those(members, member => member.memories.get(place) == feeling)
+      told = sentences.filter(sentence => sentence.ends_with(place.opinion(feeling)))
+      expect told.size == Int(who.size > 0)
+      for sentence in told {
+        check_subject(sentence.cut_text(place.deed).0, who, members.size)
+      }
+    }
+  }
+}
+
+fn check_comparison(members: [Raindrop], stranger: Raindrop) {
+  sentences = sentences_of([interview.answer(members, :raindrop(stranger))])
+  for place in Place.all {
+    who = those(members, member => member.memories.has(place))
+    found = sentences.find_where(sentence => sentence.contains(place.deed))
+    expect (found is not none) == (who.size > 0 and stranger.memories.has(place))
+    if found is some(at) and stranger.memories.get(place) is some(feeling) {
+      check_subject(sentences[at].cut_text(place.deed).0, who, members.size)
+      expect sentences[at + 1].ends_with(place.opinion(feeling))
+    }
+  }
+}
+
+fn check_farewell(members: [Raindrop]) {
+  speech = farewell.speech(members)
+  sentences = sentences_of(speech)
+  expect names_in(speech.join(" ")) == those(members, _ => true)
+  for feeling in Feeling.all { check_feeling(sentences, feeling, members) }
+  for member in members {
+    tribute = speech.first_where(paragraph => names_in(paragraph) == [member.name])
+      else panic("nothing is said for {member.name}")
+    expect member.memories.any((place, feeling) => {
+      tribute.contains("{place.deed}, and {place.opinion(feeling)}")
+    })
+  }
+
+  for sentence in sentences {
+    if sentence.cut_text(" made it") is (subject, some(_)) {
+      check_subject(subject, those(members, _ => true), members.size)
+    }
+
+    for place in Place.all {
+      if sentence.ends_with(place.deed) { check_place(sentence, place, members) }
+    }
+  }
+}
+
+fn check_everything(members: [Raindrop]) {
+  check_autobiography(members)
+  check_answers(members)
+  check_farewell(members)
+}
+
+test "every word is true, in drops of every size" {
+  size = each(1..27)
+  var rng = random.new(size * 100 + each(0..8))
+  var shower = raindrops.shower(edit rng)
+  rng.shuffle(edit shower)
+  check_everything(shower[..size])
+  for stranger in shower[size..] { check_comparison(shower[..size], stranger) }
+}
+
+// So few places that agreements, ties and twins are common, which real showers seldom have.
+table Haunt | place: Place {
+  sea       | :sea
+  marsh     | :marsh
+  comet     | :comet
+}
+
+data Life { first: (Haunt, Feeling), others: List<(Haunt, Feeling)> }
+
+test "every word is true, whatever the lives" (first: Life, others: List<Life>) {
+  lives = [first] + others
+  var members = List<Raindrop>()
+  for at, life in lives.first_items(Name.all.size) {
+    memories = Map.of([life.first] + life.others, ((haunt, feeling)) => (haunt.place, feeling))
+    members.push(Raindrop { name: Name.all[at], memories })
+  }
+
+  check_everything(members)
+}
