@@ -81,3 +81,58 @@ test "a raindrop can be talked about once it has landed, and after it has gone" 
   expect afternoon.say("ask bram about cleo")
     == "I once hung from the roof of a cave. So did Cleo, who loved the echo."
 }
+
+test "any order of nudges gives the same story and the same farewell" (seed: u32, shuffle: Int) {
+  var at_once = Afternoon(seed), piecemeal = Afternoon(seed), rng = random.new(shuffle)
+  _ = at_once.say("nudge a b c d e f g")
+
+  // Joins two drops at random, until there's one.
+  var drops = Name.all[..7].map(name => name)
+  while drops.size > 1 {
+    rng.shuffle(edit drops)
+    _ = piecemeal.say("nudge {drops.remove(0).name} to {drops[0].name}")
+  }
+
+  for line in ["ask ada", "ask gus about fear", "nudge dot down"] {
+    expect piecemeal.say(line) == at_once.say(line)
+  }
+}
+
+type Step = wait | nudge(Name, Name) | down(Name) | ask(Name, Name) | mumble(Text)
+
+fn Step.line(self) -> Text {
+  match self {
+    :wait => "wait"
+    :nudge(one, other) => "nudge {one.name} {other.name}"
+    :down(name) => "nudge {name.name} down"
+    :ask(one, other) => "ask {one.name} about {other.name}"
+    :mumble(text) => "ask {text}"
+  }
+}
+
+// Types a line, and checks that it says farewell for just those that it brought to the sill.
+fn Afternoon.say_and_check(edit self, line: Str) {
+  before = copy @window
+  reply = @say(line)
+  expect @window.raindrops == before.raindrops
+  for name in Name.all {
+    farewells = reply.count("For {name.title()}, who") + reply.count("I am {name.title()}, and")
+    expect farewells == Int(before.position(name) != :sill and @window.position(name) == :sill)
+  }
+}
+
+test "however it's played, each raindrop gets one farewell" (
+  seed: u32,
+  head_start: u8,
+  steps: List<Step>,
+) {
+  var afternoon = Afternoon(seed)
+
+  // Without some rain first, most of the steps would name raindrops that haven't landed.
+  for _ in 0..head_start % 11 { afternoon.say_and_check("wait") }
+  for step in steps + List.filled(10 + window.columns, Step.wait) {
+    if not afternoon.is_over { afternoon.say_and_check(step.line()) }
+  }
+
+  expect afternoon.is_over and Name.all.all(name => afternoon.window.position(name) == :sill)
+}

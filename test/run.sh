@@ -15,3 +15,17 @@ expect_text out 'You draw the curtain.'
 { yes rain | head -n 1000000 | tr '\n' ' '; printf '\n\377\000\033\nask bram'; } | "$PROGRAM" > out
 expect_text out 'The rain patters on.'
 expect_text out 'I am Bram.'
+
+# The largest drop there can be: all of the afternoon's rain.
+{
+  yes wait | head -n 10
+  echo 'nudge a b c d e f g h i j k l m n o p q r s t u v w x y z'
+  printf 'look\nhelp\ntopics\nask zed about love\nask about zed\nnudge zed down\nask ada\n'
+} | "$PROGRAM" --seed 1 > out
+expect_text out '(Ada+25)'
+expect_text out 'The glass is clear'
+[ "$(grep -c '^    For .*, who' out)" = 26 ]
+[ "$(awk 'length > 76' out)" = '' ]
+
+# The afternoon ended by itself, before the last line was read.
+if grep -q 'has said goodbye' out; then exit 1; fi
