@@ -41,6 +41,11 @@ pub fn Window.position(self, name: Name) -> Position { @positions[Int(name)] }
 
 // Returns the raindrops in the drop at a spot, or none of them if it's dry.
 pub fn Window.inside(self, spot: Spot) -> List<Raindrop> {
+  claim every raindrop: Raindrop {
+    result.count_of(raindrop)
+      == if @position(raindrop.name) == :glass(spot) { @raindrops.count_of(raindrop) } else { 0 }
+  }
+
   @raindrops.filter(raindrop => @position(raindrop.name) == :glass(spot))
 }
 
