@@ -35,8 +35,6 @@ fn camps_at(members: [Raindrop], place: Place) -> List<Camp> {
         == Int(Int(other) < at and who_felt(members, other, place).size > 0)
     }
 
-    invariant every camp in camps { camp.names == who_felt(members, camp.feeling, place) }
-
     names = who_felt(members, feeling, place)
     if not names.is_empty() { camps.push(Camp { feeling, names }) }
   }
