@@ -18,3 +18,19 @@
    its rarest memory for last.
 5. Whatever reaches the sill says farewell, once, for everyone inside it and for nobody else.
 6. Raindrops that have merged never come apart, and none vanishes from the glass except by the sill.
+
+## Other rules
+- Seven raindrops are on the glass at the start. Only `wait` passes time, and each lands two more.
+- A raindrop has four memories: how it rose, how it drifted, how it fell, and one from long ago.
+- Any drops can be nudged together, however far apart. They meet at the lowest, and disturb no others.
+- A nudge that names a raindrop that isn't on the glass moves nothing.
+- While it rains, a heavy drop slides two rows at each wait. A drop merges with any that it slides
+  or lands on, and doesn't tell its story then unless it's asked.
+- After the last raindrop lands, each wait sends the highest drop to the sill.
+- A raindrop on the sill can be asked about, but can't be asked or nudged.
+- The program ends when every raindrop is on the sill, at `quit`, or when its input ends. Drops that
+  are still on the glass then give no farewell. Nothing is saved.
+- "All" and "none" are for three or more, and a pair says "both" and "neither". "Of us" always means
+  the whole drop. A bare number, as in "five loved the salt", replaces more than three names.
+- A place can also be asked about by a word of four letters or more that only its phrases have, such
+  as "salt".
