@@ -1,12 +1,7 @@
 # Notes
 
 ## Open questions
-- **Does a drop gain memories on the glass?** The spec says that a drop remembers where it has been,
-  and also that the order of joining never changes the facts. A route across the glass depends on
-  that order, so here a raindrop's memories are complete when it lands.
-- **Is "most" true when it's everyone?** Here it isn't. "Most" is more than half, but not all.
-- **Which memory is "the rare" one?** Here it's the one that the fewest inside the drop share. In a
-  tie, it's the stranger place, and anything from long ago is stranger than today's journey.
+None.
 
 ## Rules that must always hold
 1. When a drop says all, most, half, both, neither, none or a number, that's exactly true of the
@@ -22,6 +17,10 @@
 ## Other rules
 - Seven raindrops are on the glass at the start. Only `wait` passes time, and each lands two more.
 - A raindrop has four memories: how it rose, how it drifted, how it fell, and one from long ago.
+  They're complete when it lands.
+- "Most" is more than half, and never everyone.
+- The rarest memory is the one that the fewest inside the drop share. In a tie, it's the stranger
+  place, and anything from long ago is stranger than today's journey.
 - Any drops can be nudged together, however far apart. They meet at the lowest, and disturb no others.
 - A nudge that names a raindrop that isn't on the glass moves nothing.
 - While it rains, a heavy drop slides two rows at each wait. A drop merges with any that it slides
