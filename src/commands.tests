@@ -20,6 +20,14 @@ test "every place can be asked about by its name" {
   expect parse("ask ada about the {place.name}") == :ask(:ada, :place(place))
 }
 
+test "an everyday word names no place, even if only one story has it" {
+  question = each("about your first memory", "what she enjoyed", "about her past", "what came next")
+  expect parse("ask {each("ada", "everyone")} {question}") fails :topic
+}
+
+expect parse("ask everyone where have you been") fails :topic
+expect parse("ask ada when have you felt fear") == :ask(:ada, :feeling(:fear))
+
 expect parse("ask ada about {each("", "a pizza", "loved")}") fails :topic
 expect parse("dance") fails :verb
 expect parse([0xff, 0xfe]) fails :verb
