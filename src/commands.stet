@@ -74,6 +74,9 @@ fn parse_question(words: [Text]) -> Command {
 }
 
 fn parse_topic(phrase: [Text]) -> Topic {
+  // A question is never taken to be about a place that it didn't name.
+  claim if succeeds and result is :place(place) { phrase.any(word => place.is_named_by(word)) }
+
   words = phrase.filter(word => word != "about")
 
   // An initial only counts by itself, or "a whale" would be Ada.

@@ -1,3 +1,5 @@
+import ./samples { story_words }
+
 expect parse("look") == :look
 expect parse(each("wait", "", " ")) == :wait
 expect parse(" ? ") == :help
@@ -18,6 +20,16 @@ expect parse("ask {each("", "everyone")} about tea") == :ask_everyone(:place(:te
 test "every place can be asked about by its name" {
   place = each(Place.all)
   expect parse("ask ada about the {place.name}") == :ask(:ada, :place(place))
+}
+
+test "a word from a story asks about its place if it names it, and otherwise about no place" {
+  for place in Place.all {
+    for word in story_words(place) {
+      command = parse("ask ada about that {word}") catch :topic { Command.help }
+      expect (command is :ask(_, :place(_))) == place.is_named_by(word)
+      expect (command == :ask(:ada, :place(place))) == place.is_named_by(word)
+    }
+  }
 }
 
 test "an everyday word names no place, even if only one story has it" {

@@ -82,3 +82,40 @@ table opinions(place: Place) -> (Str, Str, Str) {
   :dinosaur => ("found her gentle", "never forgot the teeth", "got sick of ferns")
   :comet    => ("loved having a tail", "feared the landing", "found space mainly empty")
 }
+
+pub fn Place.is_named_by(self, word: Str) -> Bool {
+  word == @name or things(self).any(thing => thing == word)
+}
+
+// What a player may pick up on in a place's story. These are chosen by hand, since a word that's in
+// only one story may still be a verb ("leaves") or turn up in any question ("first", "sky").
+table things(place: Place) -> List<Text> {
+  :sea      => ["salt"]
+  :marsh    => ["frogs", "heron"]
+  :laundry  => ["pegs", "socks"]
+  :horse    => ["gallop"]
+  :kettle   => []
+  :cloud    => ["hills", "queue"]
+  :storm    => ["lightning", "thunder"]
+  :fog      => []
+  :ice      => ["stars"]
+  :clock    => ["church"]
+  :oak      => ["leaf"]
+  :crow     => ["feathers", "birds"]
+  :umbrella => ["hat"]
+  :rainbow  => []
+  :tea      => ["cup", "spoon"]
+  :well     => ["bucket", "coins"]
+  :bath     => ["baby", "plughole", "duck"]
+  :snowman  => ["nose"]
+  :mill     => ["wheel", "bread"]
+  :cave     => ["echo", "bats", "stalactite"]
+  :peach    => ["wasps"]
+  :painting => []
+  :glacier  => []
+  :whale    => []
+  :wedding  => ["cheek", "handkerchief", "speeches"]
+  :letter   => []
+  :dinosaur => ["teeth", "ferns"]
+  :comet    => ["tail"]
+}

@@ -17,3 +17,9 @@ pub fn bram() -> Raindrop {
 pub fn cleo() -> Raindrop {
   raindrop(:cleo, [(:horse, :love), (:cloud, :love), (:crow, :love), (:dinosaur, :fear)])
 }
+
+// Every word that a drop can say about a place.
+pub fn story_words(place: Place) -> List<Text> {
+  story = "{place.deed} {Feeling.all.map(feeling => place.opinion(feeling)).join(" ")}"
+  story.words().map(word => copy word)
+}
