@@ -13,6 +13,7 @@ None.
    its rarest memory for last.
 5. Whatever reaches the sill says farewell, once, for everyone inside it and for nobody else.
 6. Raindrops that have merged never come apart, and none vanishes from the glass except by the sill.
+7. A drop never answers about a place that the question didn't name.
 
 ## Other rules
 - Seven raindrops are on the glass at the start. Only `wait` passes time, and each lands two more.
@@ -31,5 +32,5 @@ None.
   are still on the glass then give no farewell. Nothing is saved.
 - "All" and "none" are for three or more, and a pair says "both" and "neither". "Of us" always means
   the whole drop. A bare number, as in "five loved the salt", replaces more than three names.
-- A place can also be asked about by a word of four letters or more that only its phrases have, such
-  as "salt".
+- A place can also be asked about by a thing from its story, such as "salt". The things are listed in
+  src/places.stet.

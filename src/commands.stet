@@ -87,19 +87,13 @@ fn parse_topic(phrase: [Text]) -> Topic {
     if Name.from_name(word) is some(name) { return :name(name) }
   }
 
-  // A player may pick up on any detail of a story, such as "the salt", if it belongs to one place.
   for word in words {
-    if word.size >= 4 and Place.all.filter(place => mentions(place, word)) is [place] {
+    if Place.all.first_where(place => place.is_named_by(word)) is some(place) {
       return :place(place)
     }
   }
 
   fail Misheard.topic
-}
-
-fn mentions(place: Place, word: Str) -> Bool {
-  place.deed.words().has(word)
-    or Feeling.all.any(feeling => place.opinion(feeling).words().has(word))
 }
 
 fn parse_nudge(words: [Text]) -> Command {
