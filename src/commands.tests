@@ -40,6 +40,16 @@ test "an everyday word names no place, even if only one story has it" {
 expect parse("ask everyone where have you been") fails :topic
 expect parse("ask ada when have you felt fear") == :ask(:ada, :feeling(:fear))
 
+// A place comes before a raindrop, and a raindrop before a feeling.
+expect parse("ask ada did you love the sea?") == :ask(:ada, :place(:sea))
+expect parse("ask cleo what did you fear about the church") == :ask(:cleo, :place(:clock))
+expect parse("ask ada did bram love the salt") == :ask(:ada, :place(:sea))
+expect parse("ask everyone did you love the mill") == :ask_everyone(:place(:mill))
+expect parse("ask ada do you love eli") == :ask(:ada, :name(:eli))
+
+// Of two places the first counts, however each is named.
+expect parse("ask ada about the frogs and the sea") == :ask(:ada, :place(:marsh))
+
 expect parse("ask ada about {each("", "a pizza", "loved")}") fails :topic
 expect parse("dance") fails :verb
 expect parse([0xff, 0xfe]) fails :verb
