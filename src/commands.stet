@@ -77,6 +77,12 @@ fn parse_topic(phrase: [Text]) -> Topic {
   // A question is never taken to be about a place that it didn't name.
   claim if succeeds and result is :place(place) { phrase.any(word => place.is_named_by(word)) }
 
+  // One that names a place is about the first that it names, whatever its other words are.
+  claim if phrase.first_where(word => Place.all.any(place => place.is_named_by(word)))
+      is some(first) {
+    succeeds and result is :place(place) and place.is_named_by(first)
+  }
+
   words = phrase.filter(word => word != "about")
 
   // An initial only counts by itself, or "a whale" would be Ada.

@@ -50,6 +50,55 @@ expect parse("ask ada do you love eli") == :ask(:ada, :name(:eli))
 // Of two places the first counts, however each is named.
 expect parse("ask ada about the frogs and the sea") == :ask(:ada, :place(:marsh))
 
+// A word of a question, whose meaning is known without parsing it.
+type Word = place(Place) | thing(Thing) | name(Name) | feeling(Feeling) | filler(Filler)
+type Filler = did | you | have | came | enjoyed | when | past | first | last | time | kind | fright
+
+table Thing | place: Place {
+  salt      | :sea
+  church    | :clock
+  frogs     | :marsh
+  lightning | :storm
+  queue     | :cloud
+}
+
+fn Word.text(self) -> Text {
+  match self {
+    :place(place) => "the {place.name}"
+    :thing(thing) => "the {thing.name}"
+    :name(name) => name.title()
+    :feeling(feeling) => feeling.name
+    :filler(filler) => filler.name
+  }
+}
+
+fn Word.topic(self) -> Topic? {
+  match self {
+    :place(place) => :place(place)
+    :thing(thing) => :place(thing.place)
+    :name(name) => :name(name)
+    :feeling(feeling) => :feeling(feeling)
+    :filler(_) => none
+  }
+}
+
+table rank(topic: Topic) -> Int {
+  :place(_)   => 1
+  :name(_)    => 2
+  :feeling(_) => 3
+}
+
+test "a question is about its first place, else raindrop, else feeling" (words: List<Word>) {
+  question = "about {words.map(word => word.text()).join(" ")}?"
+  if words.filter_map(word => word.topic()).sorted_by(rank).first() is some(topic) {
+    expect parse("ask ada {question}") == :ask(:ada, topic)
+    expect parse("ask everyone {question}") == :ask_everyone(topic)
+  } else {
+    expect parse("ask ada {question}") fails :topic
+    expect parse("ask everyone {question}") fails :topic
+  }
+}
+
 expect parse("ask ada about {each("", "a pizza", "loved")}") fails :topic
 expect parse("dance") fails :verb
 expect parse([0xff, 0xfe]) fails :verb
