@@ -14,6 +14,8 @@ None.
 5. Whatever reaches the sill says farewell, once, for everyone inside it and for nobody else.
 6. Raindrops that have merged never come apart, and none vanishes from the glass except by the sill.
 7. A drop never answers about a place that the question didn't name.
+8. A question that names a place is answered about that place, whatever other words come with it.
+   If it names several, the first counts.
 
 ## Other rules
 - Seven raindrops are on the glass at the start. Only `wait` passes time, and each lands two more.

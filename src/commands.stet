@@ -83,24 +83,18 @@ fn parse_topic(phrase: [Text]) -> Topic {
     succeeds and result is :place(place) and place.is_named_by(first)
   }
 
+  for word in phrase {
+    if place_of(word) is some(place) { return :place(place) }
+  }
+
+  // An initial only counts by itself, or "a pizza" would be Ada.
   words = phrase.filter(word => word != "about")
-
-  // An initial only counts by itself, or "a whale" would be Ada.
   if words is [word] and name_of(word) is some(name) { return :name(name) }
-  for word in words {
-    if Place.from_name(word) is some(place) { return :place(place) }
-    if Feeling.from_name(word) is some(feeling) { return :feeling(feeling) }
-    if Name.from_name(word) is some(name) { return :name(name) }
-  }
-
-  for word in words {
-    if Place.all.first_where(place => place.is_named_by(word)) is some(place) {
-      return :place(place)
-    }
-  }
-
-  fail Misheard.topic
+  if words.filter_map(word => Name.from_name(word)).first() is some(name) { return :name(name) }
+  :feeling(words.filter_map(word => Feeling.from_name(word)).first() else fail Misheard.topic)
 }
+
+fn place_of(word: Str) -> Place? { Place.all.first_where(place => place.is_named_by(word)) }
 
 fn parse_nudge(words: [Text]) -> Command {
   if words is [word, "down" | "sill"] | [word, "down", "sill"] {
