@@ -82,6 +82,35 @@ test "a raindrop can be talked about once it has landed, and after it has gone" 
     == "I once hung from the roof of a cave. So did Cleo, who loved the echo."
 }
 
+test "a drop that's asked where it has been tells its life story" {
+  var afternoon = Afternoon(4)
+  expect afternoon.say(each("ask ada where have you been?", "ask ada where she came from"))
+    == "I am Ada. I rose from the sea, and found it repetitive. "
+      + "I crossed the hills in a long grey cloud, and thought it a kind of queue. "
+      + "I fell past the church clock, and jumped when it struck. "
+      + "I once turned a mill wheel, and dared not look down."
+  expect afternoon.say("ask zed where have you been") == "Zed is still somewhere overhead."
+  _ = afternoon.say("nudge ada bram cleo")
+  expect afternoon.say("ask bram where have you been") == afternoon.say("ask bram")
+}
+
+test "a plain question is answered about its topic, or refused" {
+  var afternoon = Afternoon(4)
+  sea = "I rose from the sea, and found it repetitive."
+  expect afternoon.say("ask ada did you love the sea?") == sea
+  expect afternoon.say("ask ada did zed love the sea?") == sea  // Zed hasn't landed.
+  expect afternoon.say("ask ada about the frogs and the sea")
+    == "I never lifted off a marsh at dawn."
+  expect afternoon.say("ask ada do you love eli")
+    == "I rose from the sea. So did Eli, who loved the salt."
+  expect afternoon.say("ask everyone did you love the mill")
+    == "Cleo: I once turned a mill wheel, and took pride in the bread. "
+      + "Ada: I once turned a mill wheel, and dared not look down. "
+      + "Nobody else has anything to add."
+  expect afternoon.say("ask ada about your first memory")
+    == "That means nothing to a raindrop. Type topics to see what does."
+}
+
 test "any order of nudges gives the same story and the same farewell" (seed: u32, shuffle: Int) {
   var at_once = Afternoon(seed), piecemeal = Afternoon(seed), rng = random.new(shuffle)
   _ = at_once.say("nudge a b c d e f g")

@@ -68,9 +68,18 @@ fn parse_question(words: [Text]) -> Command {
     ["about", ..] => :ask_everyone(parse_topic(words[1..]))
     ["everyone" | "everybody" | "all", ..] => :ask_everyone(parse_topic(words[1..]))
     [word] => :interview(name_of(word) else fail Misheard.ask)
-    [word, ..] => :ask(name_of(word) else fail Misheard.ask, parse_topic(words[1..]))
+    [word, ..] => question_for(name_of(word) else fail Misheard.ask, words[1..])
     [] => fail Misheard.ask
   }
+}
+
+fn question_for(name: Name, phrase: [Text]) -> Command {
+  topic = parse_topic(phrase) catch e {
+    if phrase.has("where") { return :interview(name) }
+    fail e
+  }
+
+  :ask(name, topic)
 }
 
 fn parse_topic(phrase: [Text]) -> Topic {

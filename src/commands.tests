@@ -50,8 +50,23 @@ expect parse("ask ada do you love eli") == :ask(:ada, :name(:eli))
 // Of two places the first counts, however each is named.
 expect parse("ask ada about the frogs and the sea") == :ask(:ada, :place(:marsh))
 
+// "Where" asks for a life story, unless there's a topic.
+expect parse("ask ada {each("where have you been?", "where she came from", "where")}")
+  == :interview(:ada)
+
+expect parse("ask ada where was the queue") == :ask(:ada, :place(:cloud))
+expect parse("ask ada where is b") == :interview(:ada)
+expect parse("ask ada about somewhere") fails :topic
+
 // A word of a question, whose meaning is known without parsing it.
-type Word = place(Place) | thing(Thing) | name(Name) | feeling(Feeling) | filler(Filler)
+type Word =
+  | place(Place)
+  | thing(Thing)
+  | name(Name)
+  | feeling(Feeling)
+  | filler(Filler)
+  | asks_where
+
 type Filler = did | you | have | came | enjoyed | when | past | first | last | time | kind | fright
 
 table Thing | place: Place {
@@ -69,6 +84,7 @@ fn Word.text(self) -> Text {
     :name(name) => name.title()
     :feeling(feeling) => feeling.name
     :filler(filler) => filler.name
+    :asks_where => "Where"
   }
 }
 
@@ -78,7 +94,7 @@ fn Word.topic(self) -> Topic? {
     :thing(thing) => :place(thing.place)
     :name(name) => :name(name)
     :feeling(feeling) => :feeling(feeling)
-    :filler(_) => none
+    :filler(_) | :asks_where => none
   }
 }
 
@@ -94,8 +110,12 @@ test "a question is about its first place, else raindrop, else feeling" (words: 
     expect parse("ask ada {question}") == :ask(:ada, topic)
     expect parse("ask everyone {question}") == :ask_everyone(topic)
   } else {
-    expect parse("ask ada {question}") fails :topic
     expect parse("ask everyone {question}") fails :topic
+    if words.has(:asks_where) {
+      expect parse("ask ada {question}") == :interview(:ada)
+    } else {
+      expect parse("ask ada {question}") fails :topic
+    }
   }
 }
 
