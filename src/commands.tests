@@ -58,6 +58,10 @@ expect parse("ask ada where was the queue") == :ask(:ada, :place(:cloud))
 expect parse("ask ada where is b") == :interview(:ada)
 expect parse("ask ada about somewhere") fails :topic
 
+expect parse("ask ada did you love the sea; or not") == :ask(:ada, :place(:sea))
+expect parse("ask ada about the whale's view") == :ask(:ada, :place(:whale))
+expect parse("ask ada do you love (Bram+2)") == :ask(:ada, :name(:bram))
+
 // A word of a question, whose meaning is known without parsing it.
 type Word =
   | place(Place)
