@@ -62,6 +62,28 @@ expect parse("ask ada did you love the sea; or not") == :ask(:ada, :place(:sea))
 expect parse("ask ada about the whale's view") == :ask(:ada, :place(:whale))
 expect parse("ask ada do you love (Bram+2)") == :ask(:ada, :name(:bram))
 
+test "any mark beside a word leaves its meaning alone" {
+  marks = "!\"#$%&()*+,-./:;<=>?@[\\]^_`\{|}~“”‘«»…—¿"
+  for mark in marks.chars {
+    for word in ["sea", "salt", "bram", "fear", "where"] {
+      for question in ["so {word}{mark}", "so {mark}{word}", "so{mark}{word}{mark}then"] {
+        expect parse("ask ada {question}") == parse("ask ada so {word}")
+      }
+    }
+  }
+}
+
+test "an apostrophe may quote a word or end it, but what follows one names nothing" {
+  mark = each("'", "’")
+  expect parse("ask ada about the sea{mark}s mood") == :ask(:ada, :place(:sea))
+  expect parse("ask ada about {mark}tea{mark};") == :ask(:ada, :place(:tea))
+  expect parse("ask ada where{mark}d you go") == :interview(:ada)
+  expect parse("ask ada about {each("five o{mark}clock", "what we{mark}ll do")}") fails :topic
+}
+
+expect parse("ask ada about {each("the season", "a teaé", "steam", "b;")}") fails :topic
+expect parse("ask ada about b+2") == :ask(:ada, :name(:bram))
+
 // A word of a question, whose meaning is known without parsing it.
 type Word =
   | place(Place)
