@@ -34,5 +34,6 @@ None.
   are still on the glass then give no farewell. Nothing is saved.
 - "All" and "none" are for three or more, and a pair says "both" and "neither". "Of us" always means
   the whole drop. A bare number, as in "five loved the salt", replaces more than three names.
-- A place can also be asked about by a thing from its story, such as "salt". The things are listed in
-  src/places.stet.
+- In a question, anything but a letter separates words, so "sea-salt" is two. What follows an
+  apostrophe is ignored, so "the sea's" names the sea, and "o'clock" names nothing.
+- An initial is only a topic by itself, as in `ask ada about b`.

@@ -1,4 +1,5 @@
 // Reads what the player typed. Case, punctuation and little words such as "the" don't matter.
+import unicode
 import ./places { Feeling, Place }
 import ./raindrops { Name }
 
@@ -75,7 +76,7 @@ fn parse_question(words: [Text]) -> Command {
 
 fn question_for(name: Name, phrase: [Text]) -> Command {
   topic = parse_topic(phrase) catch e {
-    if phrase.has("where") { return :interview(name) }
+    if bare_words(phrase).has("where") { return :interview(name) }
     fail e
   }
 
@@ -83,24 +84,37 @@ fn question_for(name: Name, phrase: [Text]) -> Command {
 }
 
 fn parse_topic(phrase: [Text]) -> Topic {
+  spec asked = bare_words(phrase)
+
   // A question is never taken to be about a place that it didn't name.
-  claim if succeeds and result is :place(place) { phrase.any(word => place.is_named_by(word)) }
+  claim if succeeds and result is :place(place) { asked.any(word => place.is_named_by(word)) }
 
   // One that names a place is about the first that it names, whatever its other words are.
-  claim if phrase.first_where(word => Place.all.any(place => place.is_named_by(word)))
+  claim if asked.first_where(word => Place.all.any(place => place.is_named_by(word)))
       is some(first) {
     succeeds and result is :place(place) and place.is_named_by(first)
   }
 
-  for word in phrase {
+  words = bare_words(phrase)
+  for word in words {
     if place_of(word) is some(place) { return :place(place) }
   }
 
   // An initial only counts by itself, or "a pizza" would be Ada.
-  words = phrase.filter(word => word != "about")
-  if words is [word] and name_of(word) is some(name) { return :name(name) }
+  if phrase.filter(word => word != "about") is [word] and name_of(word) is some(name) {
+    return :name(name)
+  }
+
   if words.filter_map(word => Name.from_name(word)).first() is some(name) { return :name(name) }
   :feeling(words.filter_map(word => Feeling.from_name(word)).first() else fail Misheard.topic)
+}
+
+// Splits words at anything but a letter, so that no mark can hide a topic. What follows an
+// apostrophe is dropped, since "the sea's" names a place and "five o'clock" doesn't.
+fn bare_words(phrase: [Text]) -> List<Text> {
+  text = phrase.join(" ").replace("’", "'")
+  parts = unicode.split_where(text, c => c != '\'' and not unicode.is_letter(c))
+  parts.map(part => copy part.trim_chars("'").cut('\'').0)
 }
 
 fn place_of(word: Str) -> Place? { Place.all.first_where(place => place.is_named_by(word)) }
