@@ -16,6 +16,11 @@ expect_text out 'You draw the curtain.'
 expect_text out 'The rain patters on.'
 expect_text out 'I am Bram.'
 
+# A huge question, whose place comes last.
+{ printf 'ask ada '; yes 'did bram love' | head -n 100000 | tr '\n' ' '; echo 'the salt?'; } |
+  "$PROGRAM" --seed 4 > out
+expect_text out 'I rose from the sea, and found it repetitive.'
+
 # The largest drop there can be: all of the afternoon's rain.
 {
   yes wait | head -n 10
