@@ -32,6 +32,22 @@ In afternoon 4, `nudge ada bram cleo` makes a drop that says, among other things
 
 A drop answers to any name inside it, or just the initial, as in `nudge a b c`.
 
+## Asking questions
+You can ask in your own words, as in `ask ada did you love the sea?`. One rule finds the topic, for a
+drop or for the whole window:
+
+- The topic is a place if the question names one, else a raindrop, else a feeling. Of two of a kind,
+  the first counts.
+- A place is named by its name in `topics`, or by a thing that's peculiar to its story, such as salt,
+  church, frogs, lightning or queue. src/places.stet lists them. Verbs and everyday words name
+  nothing, and "fear" is always the feeling.
+- A question to one drop that has no topic gets its life story if it has the word "where". Any other
+  question with no topic is refused.
+
+The limit is that a drop spots words, and doesn't understand English. "Did you sleep well?" is about
+the well, and "anything but the sea" is about the sea. A word has to be spelled as it's listed, so
+"clouds", "frog" and "afraid" name nothing.
+
 ## What's proved
 - The choice of all, most, half, both, neither, none or a number fits the count of raindrops exactly.
   For a place, that count is of those who remember it, and each opinion is credited to exactly
@@ -43,13 +59,17 @@ A drop answers to any name inside it, or just the initial, as in `nudge a b c`.
   shared by fewer than the last.
 - A slide reports exactly the raindrops that it brought to the sill. A farewell's list of tributes
   has one for each raindrop, with a memory that's really its own.
+- Once a question is split into words, its topic is never a place that none of them names. If any of
+  them names a place, the topic is the first that's named, whatever the other words are.
 
 ## What's only tested
 - **Turning those facts into sentences,** and the counts of who ever had a feeling.
   src/listener.tests reads the words back and checks them against the raindrops, for drops of every
   size.
-- **The play:** reading commands, the weather, the drawing, that each drop speaks for the right
-  raindrops, and that each raindrop gets one farewell. Generated afternoons are played to their end,
-  and test/run.sh merges all twenty-six in the built program.
+- **The rest of a question:** splitting it into words, that each thing belongs to one story, putting
+  a raindrop before a feeling, "where", and that the answer is about the topic that was found.
+- **The play:** reading other commands, the weather, the drawing, that each drop speaks for the
+  right raindrops, and that each raindrop gets one farewell. Generated afternoons are played to their
+  end, and test/run.sh merges all twenty-six in the built program.
 
 Indexes, ranges and preconditions that the compiler can't prove are checked at run time.
