@@ -72,6 +72,16 @@ pub fn remembered(members: [Raindrop]) -> List<Place> {
   known
 }
 
+pub spec fn shared_by(members: [Raindrop], place: Place) -> Int {
+  members.count(member => member.memories.has(place))
+}
+
+// A place is rarer than another if fewer remember it, or if as many do and it's the stranger.
+pub spec fn is_rarer(members: [Raindrop], place: Place, other: Place) -> Bool {
+  shared_by(members, place) < shared_by(members, other)
+    or (shared_by(members, place) == shared_by(members, other) and place.is_stranger_than(other))
+}
+
 // Returns the choice that the fewest members remember. In a tie, that's the strangest.
 pub fn rarest(members: [Raindrop], choices: [Place]) -> Place {
   require choices.size > 0
@@ -79,6 +89,8 @@ pub fn rarest(members: [Raindrop], choices: [Place]) -> Place {
   claim every place in choices {
     visitor_count(members, result) <= visitor_count(members, place)
   }
+
+  claim every place in choices { place == result or is_rarer(members, result, place) }
 
   choices.min_by(place => (visitor_count(members, place), -Int(place))) else panic("no choices")
 }
@@ -95,6 +107,9 @@ pub fn outline(members: [Raindrop]) -> List<Place> {
     members.count(member => member.memories.has(ending))
       <= members.count(member => member.memories.has(place))
   }
+
+  claim result.last() is some(ending)
+    and every place in result { place == ending or is_rarer(members, ending, place) }
 
   known = remembered(members)
   rare = rarest(members, known)

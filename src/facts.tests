@@ -1,10 +1,18 @@
-import ./samples { ada, bram, cleo }
+import ./samples { ada, bram, cleo, raindrop }
 
 expect outline([ada()]) == [:sea, :cloud, :clock, :tea]
 expect outline([ada(), bram(), cleo()]) == [:sea, :horse, :cloud, :crow, :clock, :tea, :dinosaur]
 
 test "a strange memory isn't the rare one once it's shared" {
   expect outline([ada(), bram()]) == [:sea, :cloud, :clock, :tea, :crow]
+}
+
+test "a tie for rarest goes to the stranger place, whoever has it" {
+  (plain, strange) = each((Place.sea, Place.kettle), (:rainbow, :tea), (:tea, :comet))
+  (one, other) = each((plain, strange), (strange, plain))
+  members = [raindrop(:ada, [(one, :love)]), raindrop(:bram, [(other, :love)])]
+  expect rarest(members, [one, other]) == strange
+  expect outline(members) == [plain, strange]
 }
 
 test "twins still have a last memory" {

@@ -75,12 +75,25 @@ fn holders(views: Str, place: Place, feeling: Feeling) -> Str {
   before.trim_prefix(",").trim().trim_prefix("but ").trim_prefix("and ")
 }
 
+// Of the choices that the fewest share, returns the lowest in the phrase book.
+fn rarest_of(members: [Raindrop], is_choice: fn(Place) -> Bool) -> Place {
+  for visitors in 1..=members.size {
+    for place in reverse Place.all {
+      who = those(members, member => member.memories.has(place))
+      if is_choice(place) and who.size == visitors { return place }
+    }
+  }
+
+  panic("nobody remembers any of the choices")
+}
+
 fn check_autobiography(members: [Raindrop]) {
   sentences = sentences_of(voice.autobiography(members))
   expect names_in(sentences[0]) == those(members, _ => true)
 
   ending = Place.all.first_where(place => sentences[sentences.size - 1].contains(place.deed))
     else panic("it doesn't end with a memory")
+  expect ending == rarest_of(members, _ => true)
   for place in Place.all {
     visitors = members.count(member => member.memories.has(place))
     told = sentences.filter(sentence => sentence.contains(place.deed))

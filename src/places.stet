@@ -43,6 +43,13 @@ pub table Place | chapter: Chapter | odds: Int | deed: Str {
   comet         | :long_ago        | 1         | "came to Earth on a comet"
 }
 
+pub spec fn Place.is_stranger_than(self, other: Place) -> Bool { Int(self) > Int(other) }
+
+// Anything from long ago is stranger than today's journey, wherever a new row is put.
+claim every past: Place, today: Place {
+  if past.chapter == :long_ago and today.chapter != :long_ago { past.is_stranger_than(today) }
+}
+
 pub fn Place.opinion(self, feeling: Feeling) -> Str {
   (loving, fearful, bored) = opinions(self)
   match feeling {
