@@ -15,6 +15,12 @@ pub fn tributes(members: [Raindrop]) -> List<Tribute> {
     result[at].name == member.name and member.memories.get(result[at].place) == result[at].feeling
   }
 
+  claim every at, member in members {
+    every place, _ in member.memories {
+      place == result[at].place or facts.is_rarer(members, result[at].place, place)
+    }
+  }
+
   members.map(member => {
     place = facts.rarest(members, member.memories.keys())
     feeling = member.memories.get(place) else panic("the rarest is one of the choices")

@@ -156,9 +156,10 @@ fn check_farewell(members: [Raindrop]) {
   for member in members {
     tribute = speech.first_where(paragraph => names_in(paragraph) == [member.name])
       else panic("nothing is said for {member.name}")
-    expect member.memories.any((place, feeling) => {
-      tribute.contains("{place.deed}, and {place.opinion(feeling)}")
-    })
+    rarest = rarest_of(members, place => member.memories.has(place))
+    for place, feeling in member.memories {
+      expect tribute.contains("{place.deed}, and {place.opinion(feeling)}") == (place == rarest)
+    }
   }
 
   for sentence in sentences {
