@@ -53,6 +53,24 @@ pub fn recall(members: [Raindrop], place: Place) -> Fact {
   Fact { place, share, camps: camps_at(members, place) }
 }
 
+// Counts those who have had a feeling anywhere. One that had it in two places counts once.
+pub fn share_who_ever_felt(members: [Raindrop], feeling: Feeling) -> Share {
+  require members.size > 0
+  spec feelers = members.count(member => member.memories.values().has(feeling))
+  claim shares.is_true(result, feelers, members.size - feelers)
+
+  // No memory belies a drop that denies a feeling, and none is lacking when it speaks for everyone.
+  claim (result is :not_me | :neither | :nobody) == every member in members {
+    every _, felt in member.memories { felt != feeling }
+  }
+
+  claim (result is :me | :both | :everyone) == every member in members {
+    any _, felt in member.memories { felt == feeling }
+  }
+
+  shares.among(members, member => member.ever_felt(feeling))
+}
+
 // Returns the places that anyone inside remembers, from the everyday to the strange.
 pub fn remembered(members: [Raindrop]) -> List<Place> {
   claim every place: Place {

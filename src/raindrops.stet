@@ -44,6 +44,8 @@ pub fn Raindrop.felt(self, feeling: Feeling, place: Place) -> Bool {
 }
 
 pub fn Raindrop.ever_felt(self, feeling: Feeling) -> Bool {
+  claim result == any place: Place { @memories.get(place) == feeling }
+
   @memories.any((_, felt) => felt == feeling)
 }
 

@@ -4,7 +4,6 @@ import ./english
 import ./facts { Camp, Fact }
 import ./places { Feeling, Place }
 import ./raindrops { Name, Raindrop }
-import ./shares
 
 // A camp that's larger than this is counted, and not named.
 const max_named = 3
@@ -109,6 +108,6 @@ fn speakers(camp: Camp) -> Text {
 pub fn ever_felt(members: [Raindrop], feeling: Feeling) -> Text {
   require members.size > 0
 
-  share = shares.among(members, member => member.ever_felt(feeling))
+  share = facts.share_who_ever_felt(members, feeling)
   "{share.subject()} {feeling.deed}."
 }
