@@ -51,6 +51,12 @@ fn share_of(count: Size, total: Size) -> Share {
 
 // The start of a sentence, which a verb in the past tense can follow.
 pub fn Share.subject(self) -> Text {
+  // Each of the spec's four words stands for its own share, and for no other.
+  claim (result == "All of us") == (self is :everyone)
+  claim (result == "Most of us") == (self is :most)
+  claim (result == "None of us") == (self is :nobody)
+  claim (result == "Both of us") == (self is :both)
+
   match self {
     :me => "I"
     :not_me => "I never"

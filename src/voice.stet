@@ -107,6 +107,14 @@ fn speakers(camp: Camp) -> Text {
 // Says how many have had a feeling, anywhere at all.
 pub fn ever_felt(members: [Raindrop], feeling: Feeling) -> Text {
   require members.size > 0
+  spec yes = members.count(member => member.memories.values().has(feeling))
+  spec no = members.size - yes
+  claim (result == "All of us {feeling.deed}.") == (yes > 2 and no == 0)
+  claim (result == "Most of us {feeling.deed}.") == (yes > no and no > 0)
+  claim (result == "Half of us {feeling.deed}.") == (yes == no and yes > 1)
+  claim (result == "None of us {feeling.deed}.") == (yes == 0 and no > 2)
+  claim (result == "Both of us {feeling.deed}.") == (yes == 2 and no == 0)
+  claim (result == "Neither of us {feeling.deed}.") == (yes == 0 and no == 2)
 
   share = facts.share_who_ever_felt(members, feeling)
   "{share.subject()} {feeling.deed}."
