@@ -140,17 +140,33 @@ fn Afternoon.subject(self, topic: Topic) -> Subject {
 }
 
 fn Afternoon.ask_everyone(self, subject: Subject, edit page: Page) {
-  spots = @window.wet_spots()
-  speakers = spots.filter(spot => interview.concerns(@window.inside(spot), subject))
+  // Each speaker is quoted in turn, and nothing else is.
+  claim Page.quote.calls.size == @speakers(subject).size
+  claim before Page.quote(_, speech) {
+    @speakers(subject).get(Page.quote.calls.size) is some(spot)
+      and speech == ["{@label(spot)}: {interview.answer(@window.inside(spot), subject)}"]
+  }
+
+  speakers = @speakers(subject)
   for spot in speakers {
     page.quote(["{@label(spot)}: {interview.answer(@window.inside(spot), subject)}"])
   }
 
   if speakers.is_empty() {
     page.narrate("Nobody on the glass knows anything about that.")
-  } else if speakers.size < spots.size {
+  } else if speakers.size < @window.wet_spots().size {
     page.narrate("Nobody else has anything to add.")
   }
+}
+
+// Returns the spots of the drops that answer a question to the whole window.
+fn Afternoon.speakers(self, subject: Subject) -> List<Spot> {
+  claim every spot: Spot {
+    result.count_of(spot)
+      == Int(any member in @window.inside(spot) { interview.knows_of(member, subject) })
+  }
+
+  @window.wet_spots().filter(spot => interview.concerns(@window.inside(spot), subject))
 }
 
 fn Afternoon.merge(edit self, names: [Name], edit page: Page) {

@@ -1,3 +1,5 @@
+import ./raindrops { Raindrop }
+
 // Returns the reply to a line, without its layout.
 fn Afternoon.say(edit self, line: Str) -> Text {
   printed = @respond(line).lines.join(" ")
@@ -164,4 +166,92 @@ test "however it's played, each raindrop gets one farewell" (
   }
 
   expect afternoon.is_over and Name.all.all(name => afternoon.window.position(name) == :sill)
+}
+
+// Returns an afternoon partway through, with some drops merged and some on the sill. Only raindrops
+// on the glass are nudged, so that few moves are wasted.
+fn partly_played(seed: u32) -> Afternoon {
+  var afternoon = Afternoon(seed), rng = random.new(seed)
+  for _ in 0..rng.below(30) {
+    here = Name.all.filter(name => afternoon.window.position(name) is :glass(_))
+    step: Step = match (rng.below(10), rng.choice(here), rng.choice(here)) {
+      (0, some(name), _) => :down(name)
+      (1..=4, some(one), some(other)) => :nudge(one, other)
+      else => :wait
+    }
+
+    var next = afternoon
+    _ = next.say(step.line())
+    if not next.is_over { afternoon = next }
+  }
+
+  afternoon
+}
+
+fn Afternoon.those_at(self, position: window.Position) -> List<Raindrop> {
+  @window.raindrops.filter(raindrop => @window.position(raindrop.name) == position)
+}
+
+// Returns all that can be asked about, each with the word that a player types for it.
+fn Afternoon.subjects(self) -> List<(Text, Subject)> {
+  var found = List<(Text, Subject)>()
+  for place in Place.all { found.push((place.name, :place(place))) }
+  for feeling in Feeling.all { found.push((feeling.name, :feeling(feeling))) }
+  for other in @window.raindrops {
+    if @window.position(other.name) != :sky { found.push((other.name.name, :raindrop(other))) }
+  }
+
+  found
+}
+
+fn bears_on(subject: Subject, place: Place, feeling: Feeling) -> Bool {
+  subject == :place(place)
+    or subject == :feeling(feeling)
+    or (subject is :raindrop(other) and other.memories.has(place))
+}
+
+// A plain model of a question to the whole window, which reads the glass like a page.
+fn Afternoon.expected_chorus(self, subject: Subject) -> Text {
+  var said = List<Text>(), is_anyone_silent = false
+  for row in 0..window.rows {
+    for column in 0..window.columns {
+      drop = @those_at(:glass(Spot { column, row }))
+      if drop.any(member => member.memories.any((place, felt) => bears_on(subject, place, felt))) {
+        company: Text = if drop.size == 1 { "" } else { "'s drop of {english.number(drop.size)}" }
+        said.push("{drop[0].name.title()}{company}: {interview.answer(drop, subject)}")
+      } else if drop.size > 0 {
+        is_anyone_silent = true
+      }
+    }
+  }
+
+  if said.is_empty() { return "Nobody on the glass knows anything about that." }
+  if is_anyone_silent { said.push("Nobody else has anything to add.") }
+  said.join(" ")
+}
+
+test "on any afternoon, just the drops that know of a topic speak up, from the top down" (
+  seed: u32,
+) {
+  var afternoon = partly_played(seed)
+  for (word, subject) in afternoon.subjects() {
+    expected = afternoon.expected_chorus(subject)
+    expect afternoon.say("ask about {word}") == expected
+  }
+}
+
+test "when every drop has spoken up, the narrator adds nothing" {
+  var afternoon = Afternoon(4)
+  _ = afternoon.say("nudge a b c d e f g")
+  topic = each("the sea", "love", "gus")
+  answer = afternoon.say("ask ada about {topic}")
+  expect afternoon.say("ask about {topic}") == "Ada's drop of seven: {answer}"
+}
+
+test "nobody speaks up from the sill or the sky" {
+  var afternoon = Afternoon(4)
+  for line in ["nudge a b c d e f g", "nudge ada down"] { _ = afternoon.say(line) }
+  expect afternoon.say("ask about {each("the sea", "love", "gus")}")
+    == "Nobody on the glass knows anything about that."
+  expect not afternoon.is_over
 }

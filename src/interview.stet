@@ -17,8 +17,22 @@ pub fn answer(members: [Raindrop], subject: Subject) -> Text {
   }
 }
 
+// A raindrop knows of a place that it remembers, a feeling that it has had, and any raindrop that
+// has been where it has.
+pub spec fn knows_of(member: Raindrop, subject: Subject) -> Bool {
+  match subject {
+    :place(place) => member.memories.has(place)
+    :feeling(feeling) => member.memories.values().has(feeling)
+    :raindrop(other) => any place: Place {
+      member.memories.has(place) and other.memories.has(place)
+    }
+  }
+}
+
 // Whether the drop would speak up, if the question were put to the whole window.
 pub fn concerns(members: [Raindrop], subject: Subject) -> Bool {
+  claim result == any member in members { knows_of(member, subject) }
+
   members.any(member => match subject {
     :place(place) => member.remembers(place)
     :feeling(feeling) => member.ever_felt(feeling)

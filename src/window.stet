@@ -51,11 +51,21 @@ pub fn Window.inside(self, spot: Spot) -> List<Raindrop> {
 
 // Returns the spots that have a drop, from the top row down.
 pub fn Window.wet_spots(self) -> List<Spot> {
+  claim every spot: Spot {
+    result.count_of(spot) == Int(any name: Name { @position(name) == :glass(spot) })
+  }
+
   var spots = List<Spot>()
-  for position in @positions {
+  for at, position in @positions {
+    invariant every spot: Spot {
+      spots.count_of(spot) == Int(@positions[..at].has(:glass(spot)))
+    }
+
     if position is :glass(spot) { spots.push_unique(spot) }
   }
 
+  prove every at, position in @positions { @position(Name.all[at]) == position }
+  prove every name: Name { @positions.has(@position(name)) }
   spots.sorted_by(spot => (spot.row, spot.column))
 }
 
