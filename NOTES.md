@@ -29,6 +29,11 @@ None.
 - While it rains, a heavy drop slides two rows at each wait. A drop merges with any that it slides
   or lands on, and doesn't tell its story then unless it's asked.
 - After the last raindrop lands, each wait sends the highest drop to the sill.
+- At a question to the whole window, a drop speaks up if anyone inside remembers the place, has had
+  the feeling, or has a place in common with the raindrop. They speak from the top row down, and from
+  left to right.
+- When all the rain is on the sill, the puddle tells the memory that the most share. In a tie, it's
+  the more everyday place.
 - A raindrop on the sill can be asked about, but can't be asked or nudged.
 - The program ends when every raindrop is on the sill, at `quit`, or when its input ends. Drops that
   are still on the glass then give no farewell. Nothing is saved.

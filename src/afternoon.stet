@@ -88,6 +88,13 @@ pub fn Afternoon.respond(edit self, line: [u8]) -> Page {
 }
 
 fn Afternoon.obey(edit self, command: Command, edit page: Page) {
+  // The puddle speaks for all of the rain, as soon as it's all on the sill, and that's the end.
+  claim before farewell.last_word(members) { identical(members, (old @window).raindrops) }
+  claim if succeeds { farewell.last_word.calls.size == Int(@window.is_clear()) }
+  claim if succeeds {
+    @is_over == (old @is_over or command is :quit or @window.is_clear())
+  }
+
   match command {
     :look => page.draw(@window)
     :wait => @wait(edit page)
@@ -105,7 +112,7 @@ fn Afternoon.obey(edit self, command: Command, edit page: Page) {
     :send_down(name) => @run(@spot_of(name), window.rows, edit page)
   }
 
-  if @window.still_overhead().is_empty() and @window.wet_spots().is_empty() {
+  if @window.is_clear() {
     page.narrate(
       "The glass is clear, and the sun comes out. The puddle on the sill has one thing to add."
     )

@@ -141,7 +141,8 @@ fn Step.line(self) -> Text {
   }
 }
 
-// Types a line, and checks that it says farewell for just those that it brought to the sill.
+// Types a line, and checks that it says farewell for just those that it brought to the sill, and
+// that the puddle has the last word once they're all there.
 fn Afternoon.say_and_check(edit self, line: Str) {
   before = copy @window
   reply = @say(line)
@@ -149,6 +150,12 @@ fn Afternoon.say_and_check(edit self, line: Str) {
   for name in Name.all {
     farewells = reply.count("For {name.title()}, who") + reply.count("I am {name.title()}, and")
     expect farewells == Int(before.position(name) != :sill and @window.position(name) == :sill)
+  }
+
+  is_last = @those_at(:sill).size == Name.all.size
+  expect reply.count("came to your window") == Int(is_last) and @is_over == is_last
+  if is_last {
+    expect reply.ends_with(farewell.last_word(@window.raindrops).join(" "))
   }
 }
 

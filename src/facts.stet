@@ -113,6 +113,22 @@ pub fn rarest(members: [Raindrop], choices: [Place]) -> Place {
   choices.min_by(place => (visitor_count(members, place), -Int(place))) else panic("no choices")
 }
 
+// Returns the place that the most members remember. In a tie, that's the most everyday.
+pub fn commonest(members: [Raindrop]) -> Place {
+  require members.size > 0
+  claim every place: Place { place == result or is_rarer(members, place, result) }
+  claim shared_by(members, result) > 0
+
+  known = remembered(members)
+  prove every place: Place { known.has(place) == (shared_by(members, place) > 0) }
+  common =
+    known.max_by(place => (visitor_count(members, place), -Int(place))) else panic("no memories")
+  prove known.has(common)
+  prove shared_by(members, common) > 0
+  prove every place in known { place == common or is_rarer(members, place, common) }
+  common
+}
+
 // Returns the places of an autobiography in the order that they're told: by chapter, with the most
 // widely shared first, except that the rarest of all is kept for last.
 pub fn outline(members: [Raindrop]) -> List<Place> {

@@ -2,7 +2,7 @@
 import ./facts
 import ./places { Feeling, Place }
 import ./raindrops { Name, Raindrop }
-import ./shares
+import ./shares { Share }
 import ./voice
 
 // The memory that a raindrop is remembered by.
@@ -58,8 +58,16 @@ pub fn speech(members: [Raindrop]) -> List<Text> {
 pub fn last_word(members: [Raindrop]) -> List<Text> {
   require members.size > 0
 
-  known = facts.remembered(members)
-  commonest = known.max_by(place => facts.visitor_count(members, place)) else panic("no memories")
+  // It tells of the commonest memory, and both of its counting words are true.
+  spec deed = voice.dated_deed(facts.commonest(members))
+  spec visitors = facts.shared_by(members, facts.commonest(members))
+  claim any who_did: Share, who_came: Share {
+    shares.is_true(who_did, visitors, members.size - visitors)
+      and shares.is_true(who_came, members.size, 0)
+      and result == ["{who_did.subject()} {deed}. {who_came.subject()} came to your window."]
+  }
+
+  commonest = facts.commonest(members)
   share = facts.recall(members, commonest).share
   everyone = shares.among(members, _ => true)
   ["{share.subject()} {voice.dated_deed(commonest)}. {everyone.subject()} came to your window."]

@@ -30,3 +30,7 @@ test "a drop that has been everywhere has no regret" {
 
 expect last_word([ada(), bram(), raindrop(:dot, [(:fog, :fear)])])
   == ["Most of us rose from the sea. All of us came to your window."]
+
+// They share the sea, the cloud and the tea, and a tie goes to the most everyday.
+expect last_word([ada(), bram()])
+  == ["Both of us rose from the sea. Both of us came to your window."]

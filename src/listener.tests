@@ -173,10 +173,25 @@ fn check_farewell(members: [Raindrop]) {
   }
 }
 
+fn check_last_word(members: [Raindrop]) {
+  [memory, arrival] = sentences_of(farewell.last_word(members)) else panic("not two sentences")
+  told = Place.all.first_where(place => memory.ends_with(place.deed)) else panic("no memory")
+  who = those(members, member => member.memories.has(told))
+  check_subject(memory.trim_suffix(told.deed), who, members.size)
+  for place in Place.all {
+    visitors = members.count(member => member.memories.has(place))
+    expect visitors < who.size or (visitors == who.size and Int(told) <= Int(place))
+  }
+
+  everyone = arrival.strip_suffix(" came to your window") else panic("no arrival")
+  check_subject(everyone, those(members, _ => true), members.size)
+}
+
 fn check_everything(members: [Raindrop]) {
   check_autobiography(members)
   check_answers(members)
   check_farewell(members)
+  check_last_word(members)
 }
 
 test "every word is true, in drops of every size" {

@@ -73,6 +73,12 @@ pub fn Window.still_overhead(self) -> List<Name> {
   Name.all.filter(name => @position(name) == :sky)
 }
 
+pub fn Window.is_clear(self) -> Bool {
+  claim result == every name: Name { @position(name) == :sill }
+
+  @still_overhead().is_empty() and @wet_spots().is_empty()
+}
+
 pub fn Window.land(edit self, name: Name, spot: Spot) {
   require @position(name) == :sky
   claim every other: Name {
