@@ -6,7 +6,7 @@ import ./farewell
 import ./interview { Subject }
 import ./page { Page }
 import ./places { Feeling, Place }
-import ./raindrops { Name }
+import ./raindrops { Name, Raindrop }
 import ./voice
 import ./window { Spot, Window }
 
@@ -44,6 +44,9 @@ pub type Afternoon {
   landing_spots: List<Spot>,  // where each raindrop will land, in the order of their names
   pub readonly is_over: Bool = false,
 }
+  // There's one raindrop for each name, and the name finds it.
+  claim @window.raindrops.size == Name.all.size
+  claim every at, raindrop in @window.raindrops { Int(raindrop.name) == at }
 
 // The player named a raindrop that isn't on the glass.
 type Absent = overhead(Name) | departed(Name)
@@ -87,9 +90,65 @@ pub fn Afternoon.respond(edit self, line: [u8]) -> Page {
   page
 }
 
+spec fn is_drop_of(pane: Window, name: Name, members: [Raindrop]) -> Bool {
+  pane.position(name) is :glass(spot) and identical(members, pane.inside(spot))
+}
+
+spec fn is_about(pane: Window, topic: Topic, subject: Subject) -> Bool {
+  match subject {
+    :place(place) => topic == :place(place)
+    :feeling(feeling) => topic == :feeling(feeling)
+    :raindrop(other) => topic == :name(other.name) and pane.raindrops.has(other)
+  }
+}
+
+spec fn is_overhead(pane: Window, topic: Topic) -> Bool {
+  topic is :name(name) and pane.position(name) == :sky
+}
+
 fn Afternoon.obey(edit self, command: Command, edit page: Page) {
+  spec pane = old @window
+
+  // A question gets one reply, from the drop that was named, about the topic that was found. It's
+  // refused only if that drop isn't on the glass, or if it's about a raindrop that hasn't landed.
+  claim if command is :ask(name, topic) {
+    succeeds == (pane.position(name) is :glass(_) and not is_overhead(pane, topic))
+      and Page.quote.calls.size == Int(succeeds)
+  }
+
+  claim before Page.quote(_, speech) {
+    if command is :ask(name, topic) {
+      last interview.answer(members, subject) returned answer
+        and is_drop_of(pane, name, members)
+        and is_about(pane, topic, subject)
+        and speech == [answer]
+    }
+  }
+
+  // So does a request for a life story.
+  claim if command is :interview(name) {
+    succeeds == (pane.position(name) is :glass(_)) and Page.quote.calls.size == Int(succeeds)
+  }
+
+  claim before Page.quote(_, speech) {
+    if command is :interview(name) {
+      last voice.autobiography(members) returned story
+        and is_drop_of(pane, name, members)
+        and speech == story
+    }
+  }
+
+  // The whole window is asked about the topic that was found.
+  claim if command is :ask_everyone(topic) and not is_overhead(pane, topic) {
+    succeeds and Afternoon.ask_everyone.calls.size == 1
+  }
+
+  claim before Afternoon.ask_everyone(_, subject, _) {
+    command is :ask_everyone(topic) and is_about(pane, topic, subject)
+  }
+
   // The puddle speaks for all of the rain, as soon as it's all on the sill, and that's the end.
-  claim before farewell.last_word(members) { identical(members, (old @window).raindrops) }
+  claim before farewell.last_word(members) { identical(members, pane.raindrops) }
   claim if succeeds { farewell.last_word.calls.size == Int(@window.is_clear()) }
   claim if succeeds {
     @is_over == (old @is_over or command is :quit or @window.is_clear())

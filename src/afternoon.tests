@@ -1,5 +1,3 @@
-import ./raindrops { Raindrop }
-
 // Returns the reply to a line, without its layout.
 fn Afternoon.say(edit self, line: Str) -> Text {
   printed = @respond(line).lines.join(" ")
@@ -261,4 +259,34 @@ test "nobody speaks up from the sill or the sky" {
   expect afternoon.say("ask about {each("the sea", "love", "gus")}")
     == "Nobody on the glass knows anything about that."
   expect not afternoon.is_over
+}
+
+test "on any afternoon, the drop that was named answers about the topic that was named" (
+  seed: u32,
+) {
+  var afternoon = partly_played(seed), rng = random.new(seed)
+  before = copy afternoon
+  subjects = before.subjects()
+  for name in Name.all {
+    position = before.window.position(name)
+    drop = before.those_at(position)
+    (word, subject) = subjects[rng.below(subjects.size)]
+    story = afternoon.say("ask {name.name}")
+    answer = afternoon.say("ask {name.name[..1]} about {word}")
+    match position {
+      :glass(_) => {
+        expect story == voice.autobiography(drop).join(" ")
+        expect answer == interview.answer(drop, subject)
+      }
+      :sky => {
+        expect story == "{name.title()} is still somewhere overhead." and answer == story
+        expect afternoon.say("ask about {name.name}") == story
+      }
+      :sill => {
+        expect story == "{name.title()} is on the sill, and has said goodbye." and answer == story
+      }
+    }
+
+    expect afternoon == before
+  }
 }
