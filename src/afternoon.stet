@@ -77,6 +77,9 @@ pub fn Afternoon.opening(self) -> Page {
 }
 
 pub fn Afternoon.respond(edit self, line: [u8]) -> Page {
+  claim before Afternoon.obey(_, command, _) { commands.parse(line) returned command }
+  claim if commands.parse returned _ { Afternoon.obey.calls.size == 1 }
+
   var page = Page()
   @obey(commands.parse(line), edit page) catch e {
     match e {

@@ -28,6 +28,27 @@ const punctuation = ascii_set(".?!\"'()")
 const little_words: List<Text> = ["and", "into", "the", "to", "toward", "towards", "with"]
 
 pub fn parse(line: [u8]) -> Command {
+  spec typed = words_of(line)
+
+  // A question goes to the name after the verb, and its topic is found in all the words after that.
+  claim if succeeds and result is :ask(name, topic) {
+    typed.size > 2 and name_of(typed[1]) == name and parse_topic(typed[2..]) == topic
+  }
+
+  claim if succeeds and result is :interview(name) { typed.size >= 2 and name_of(typed[1]) == name }
+  claim if succeeds and result is :ask_everyone(topic) {
+    typed.size >= 2 and parse_topic(typed[2..]) == topic
+  }
+
+  // A question that has a topic is never refused, or taken for another command.
+  claim if typed is ["ask", who, _, ..] and parse_topic(typed[2..]) returns topic {
+    if name_of(who) is some(name) {
+      succeeds and result == :ask(name, topic)
+    } else if who is "about" | "everyone" {
+      succeeds and result == :ask_everyone(topic)
+    }
+  }
+
   if line.trim().is_empty() { return :wait }
 
   words = words_of(line)

@@ -9,6 +9,29 @@ pub type Subject = place(Place) | feeling(Feeling) | raindrop(Raindrop)
 pub fn answer(members: [Raindrop], subject: Subject) -> Text {
   require members.size > 0
 
+  // An answer opens with what these raindrops know of the place or the feeling that was asked
+  // about.
+  claim if subject is :place(place) {
+    result.starts_with(voice.sentence(facts.recall(members, place)))
+  }
+
+  claim if subject is :feeling(feeling) { result.starts_with(voice.ever_felt(members, feeling)) }
+
+  // A question about one place never brings another to mind.
+  claim before facts.recall(_, recalled) {
+    if subject is :place(place) { recalled == place }
+  }
+
+  // A raindrop that's inside tells its own story. For any other, only its places are recalled.
+  claim if subject is :raindrop(other) and members.has(other) { voice.autobiography called }
+  claim before voice.autobiography(teller) {
+    subject is :raindrop(other) and teller == [other] and members.has(other)
+  }
+
+  claim before facts.recall(_, recalled) {
+    if subject is :raindrop(other) { other.memories.has(recalled) }
+  }
+
   match subject {
     :place(place) => about_place(members, place)
     :feeling(feeling) => about_feeling(members, feeling)
@@ -53,8 +76,13 @@ fn about_place(members: [Raindrop], place: Place) -> Text {
 }
 
 fn about_feeling(members: [Raindrop], feeling: Feeling) -> Text {
+  require members.size > 0
+  claim result.starts_with(voice.ever_felt(members, feeling))
+
   var sentences: List<Text> = [voice.ever_felt(members, feeling)]
   for place in Place.all {
+    invariant sentences.size > 0 and sentences[0] == voice.ever_felt(members, feeling)
+
     names = facts.who_felt(members, feeling, place)
     if names.is_empty() { continue }
     who: Text = if members.size == 1 { "I" } else { voice.roll_call(names) }
