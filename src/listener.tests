@@ -23,6 +23,14 @@ fn words_of(phrase: Str) -> List<Text> {
 
 fn names_in(phrase: Str) -> List<Name> { words_of(phrase).filter_map(word => Name.from_name(word)) }
 
+// Returns the places that a phrase tells of, by a deed or an opinion.
+fn places_in(phrase: Str) -> List<Place> {
+  Place.all.filter(place => {
+    phrase.contains(place.deed)
+      or Feeling.all.any(feeling => phrase.contains(place.opinion(feeling)))
+  })
+}
+
 fn those(members: [Raindrop], holds: fn(Raindrop) -> Bool) -> List<Name> {
   members.filter(holds).map(member => member.name)
 }
@@ -115,6 +123,7 @@ fn check_feeling(sentences: [Text], feeling: Feeling, members: [Raindrop]) {
 fn check_answers(members: [Raindrop]) {
   for place in Place.all {
     sentences = sentences_of([interview.answer(members, :place(place))])
+    expect places_in(sentences.join(" ")) == [place]
     check_place(sentences[0], place, members)
     for aside in sentences[1..] {
       expect names_in(aside) == those(members, member => member.memories.has(place))

@@ -48,3 +48,14 @@ test "a pair tells the chapters that it spent apart as one and the other" {
       + "Meanwhile Cleo bounced off a crow, and admired the feathers.",
   ]
 }
+
+// No shower gives a raindrop two memories in one chapter, but a Raindrop may hold them.
+test "a pair's memories keep their owners, even if one has two in a chapter" {
+  busy = raindrop(:ada, [(:sea, :love), (:marsh, :fear), (:tea, :fear), (:comet, :love)])
+  expect autobiography([busy, raindrop(:bram, [(:cave, :love)])])[1..3] == [
+    "One of us, Ada, rose from the sea, and loved the salt. "
+      + "Only Ada lifted off a marsh at dawn, and dreaded the heron.",
+    "Long ago, Ada sat in a forgotten cup of tea, and feared the spoon. "
+      + "Somewhere else, Bram hung from the roof of a cave, and loved the echo.",
+  ]
+}
