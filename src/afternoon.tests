@@ -290,3 +290,29 @@ test "on any afternoon, the drop that was named answers about the topic that was
     expect afternoon == before
   }
 }
+
+test "on any afternoon, a nudge joins just the named drops, and they all speak" (seed: u32) {
+  var afternoon = partly_played(seed), rng = random.new(seed)
+  before = copy afternoon
+  var here = Name.all.filter(name => before.window.position(name) is :glass(_))
+  rng.shuffle(edit here)
+
+  // The first is named twice, as a player might do by mistake.
+  named = here[..1 + rng.below(here.size)] + [here[0]]
+  reply = afternoon.say("nudge {named.map(name => name.name).join(" ")}")
+  spots = named.map(name => before.spot_of(name))
+  meeting = afternoon.spot_of(named[0])
+  expect spots.has(meeting) and spots.all(spot => spot.row <= meeting.row)
+  for name in Name.all {
+    was = before.window.position(name)
+    is_nudged = was is :glass(spot) and spots.has(spot)
+    expect afternoon.window.position(name) == if is_nudged { :glass(meeting) } else { was }
+  }
+
+  if spots.all(spot => spot == meeting) {
+    expect reply == "That is one drop already. It wobbles politely."
+  } else {
+    story = voice.autobiography(afternoon.those_at(:glass(meeting))).join(" ")
+    expect reply.ends_with("It clears its throat. {story}")
+  }
+}
