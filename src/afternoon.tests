@@ -355,3 +355,12 @@ test "on any afternoon, each wait moves the drops as a plain model does" (seed: 
     expect Name.all.map(name => afternoon.window.position(name)) == expected
   }
 }
+
+test "topics lists every place and feeling, by the word that asks about it" {
+  var afternoon = Afternoon(1)
+  listing = afternoon.say("topics")
+  words = listing.words().map(word => copy word.trim_chars(ascii_set(",.")))
+  for (word, subject) in afternoon.subjects() {
+    expect words.has(word) == (subject is not :raindrop(_))
+  }
+}

@@ -152,3 +152,5 @@ expect parse("ask") fails :ask
 expect parse("ask adam") fails :ask
 expect parse("nudge ada") fails :nudge
 expect parse("nudge ada bram nobody") fails :nudge
+expect parse("nudge nobody down") fails :nudge
+expect parse(each("the", "...")) fails :verb
