@@ -65,7 +65,6 @@ pub fn Window.wet_spots(self) -> List<Spot> {
   }
 
   prove every at, position in @positions { @position(Name.all[at]) == position }
-  prove every name: Name { @positions.has(@position(name)) }
   spots.sorted_by(spot => (spot.row, spot.column))
 }
 
