@@ -41,10 +41,10 @@ pub fn parse(line: [u8]) -> Command {
   }
 
   // A question that has a topic is never refused, or taken for another command.
-  claim if typed is ["ask", who, _, ..] and parse_topic(typed[2..]) returns topic {
+  claim if typed is ["ask" | "interview", who, _, ..] and parse_topic(typed[2..]) returns topic {
     if name_of(who) is some(name) {
       succeeds and result == :ask(name, topic)
-    } else if who is "about" | "everyone" {
+    } else if who is "about" | "everyone" | "everybody" | "all" {
       succeeds and result == :ask_everyone(topic)
     }
   }

@@ -17,6 +17,14 @@ expect parse("ask a fear") == :ask(:ada, :feeling(:fear))
 expect parse("ask a about b") == :ask(:ada, :name(:bram))
 expect parse("ask {each("", "everyone")} about tea") == :ask_everyone(:place(:tea))
 
+test "every raindrop answers to its name, its initial and its label on the window" {
+  name = each(Name.all)
+  for word in [name.title(), copy name.name[..1], "({name.title()}+2)"] {
+    expect parse("ask {word}") == :interview(name)
+    expect parse("interview {word} about tea") == :ask(name, :place(:tea))
+  }
+}
+
 test "every place can be asked about by its name" {
   place = each(Place.all)
   expect parse("ask ada about the {place.name}") == :ask(:ada, :place(place))
