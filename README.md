@@ -49,27 +49,49 @@ the well, and "anything but the sea" is about the sea. A word has to be spelled 
 "clouds", "frog" and "afraid" name nothing.
 
 ## What's proved
+**Counting**
 - The choice of all, most, half, both, neither, none or a number fits the count of raindrops exactly.
   For a place, that count is of those who remember it, and each opinion is credited to exactly
-  those who hold it.
+  those who hold it. That proof stops before the sentence is put together.
+- For a feeling, the count is of those who ever had it, each counted once. This proof reaches the
+  sentence: it says all, most, half, both, neither or none exactly when that's true.
+
+**Merging**
 - A merged drop holds just the raindrops that the two held, with none lost or doubled. No landing,
   merge or slide changes a memory, splits a drop or brings one back from the sill.
 - The same raindrops make the very same drop, whatever order they joined in.
-- An autobiography's outline has each remembered place once and no others, and no place in it is
-  shared by fewer than the last.
+
+**Stories and farewells**
+- An autobiography's outline has each remembered place once and no others. It ends with the one that
+  the fewest share, and in a tie with the stranger, which is the later in src/places.stet. Anything
+  from long ago is stranger than today's journey.
 - A slide reports exactly the raindrops that it brought to the sill. A farewell's list of tributes
-  has one for each raindrop, with a memory that's really its own.
-- Once a question is split into words, its topic is never a place that none of them names. If any of
-  them names a place, the topic is the first that's named, whatever the other words are.
+  has one for each raindrop, with the rarest of its own memories, by the same rule.
+- The puddle's last word is made from all of the rain, after just the command that leaves it all on
+  the sill. It tells the memory that the most share, with a counting word that fits. No other command
+  but `quit` ends the afternoon.
+
+**Questions,** once they're split into words
+- The topic is never a place that none of the words names. If any of them names a place, the topic is
+  the first that's named, whatever the other words are.
+- A question to one drop that has a topic gets one answer, made from the drop that was named and the
+  topic that was found. It's refused only if that drop isn't on the glass, or if it's about a raindrop
+  that hasn't landed. A life story is made from the drop that was named, too.
+- At a question to the whole window, each drop that knows of the topic answers once, for itself, and
+  no other does.
+- An answer about a place or a feeling opens with that drop's sentence for that place or feeling.
 
 ## What's only tested
-- **Turning those facts into sentences,** and the counts of who ever had a feeling.
-  src/listener.tests reads the words back and checks them against the raindrops, for drops of every
-  size.
-- **The rest of a question:** splitting it into words, that each thing belongs to one story, putting
-  a raindrop before a feeling, "where", and that the answer is about the topic that was found.
-- **The play:** reading other commands, the weather, the drawing, that each drop speaks for the
-  right raindrops, and that each raindrop gets one farewell. Generated afternoons are played to their
-  end, and test/run.sh merges all twenty-six in the built program.
+- **Turning those facts into sentences,** including the spelling of numbers, what follows an answer's
+  first sentence, and the words of an answer about a raindrop. src/listener.tests reads the words back
+  and checks them against the raindrops, for drops of every size.
+- **The rest of a question:** splitting it into words, which words stand for which raindrop, that each
+  thing belongs to one story, putting a raindrop before a feeling, "where", the order in which drops
+  speak up, and that asking changes nothing.
+- **The play:** reading other commands, which drops a nudge moves, the weather, the narrator, the
+  drawing and the printing, that the right raindrops speak after a merge or at the sill, and that each
+  gets one farewell. Generated afternoons are questioned, nudged and played to their end against plain
+  models, and test/run.sh merges all twenty-six in the built program.
 
-Indexes, ranges and preconditions that the compiler can't prove are checked at run time.
+Indexes, ranges and preconditions that the compiler can't prove are checked at run time. The proofs
+are about calls that return, and don't say that those checks always pass.
