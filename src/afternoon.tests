@@ -291,8 +291,11 @@ test "on any afternoon, the drop that was named answers about the topic that was
   }
 }
 
-test "on any afternoon, a nudge joins just the named drops, and they all speak" (seed: u32) {
+fn check_nudge(seed: u32) {
   var afternoon = partly_played(seed), rng = random.new(seed)
+
+  // If all the rain so far is on the sill, there's nobody to nudge until more lands.
+  if afternoon.window.wet_spots().is_empty() { afternoon.say_and_check("wait") }
   before = copy afternoon
   var here = Name.all.filter(name => before.window.position(name) is :glass(_))
   rng.shuffle(edit here)
@@ -315,6 +318,16 @@ test "on any afternoon, a nudge joins just the named drops, and they all speak" 
     story = voice.autobiography(afternoon.those_at(:glass(meeting))).join(" ")
     expect reply.ends_with("It clears its throat. {story}")
   }
+}
+
+test "on any afternoon, a nudge joins just the named drops, and they all speak" (seed: u32) {
+  check_nudge(seed)
+}
+
+test "play goes on after the glass has been bare, with rain still to come" {
+  seed: u32 = 1181922842
+  expect partly_played(seed).window.wet_spots().is_empty()
+  check_nudge(seed)
 }
 
 // A plain model of a slide: all that's in the drop's path ends up where the drop does.
