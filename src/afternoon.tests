@@ -32,6 +32,14 @@ test "a nudge that can't be done moves nothing" {
   expect afternoon.say("look") == before
 }
 
+test "a nudge never goes ahead without a raindrop that's named after a plus" {
+  var afternoon = Afternoon(4)
+  before = copy afternoon
+  line = each("nudge ada+bram to cleo", "nudge ada+zed cleo", "nudge ada+bram down")
+  expect afternoon.say(line) == Misheard.nudge.advice
+  expect afternoon == before
+}
+
 // In afternoon 1, Cleo is beneath Ada.
 test "a drop that's sent down says farewell for those that it met, and then is silent" {
   var afternoon = Afternoon(1)

@@ -91,6 +91,7 @@ test "an apostrophe may quote a word or end it, but what follows one names nothi
 
 expect parse("ask ada about {each("the season", "a teaé", "steam", "b;")}") fails :topic
 expect parse("ask ada about b+2") == :ask(:ada, :name(:bram))
+expect parse("ask ada about i+bram") == :ask(:ada, :name(:bram))
 
 // A word of a question, whose meaning is known without parsing it.
 type Word =
