@@ -70,8 +70,9 @@ expect parse("ask ada did you love the sea; or not") == :ask(:ada, :place(:sea))
 expect parse("ask ada about the whale's view") == :ask(:ada, :place(:whale))
 expect parse("ask ada do you love (Bram+2)") == :ask(:ada, :name(:bram))
 
+const marks = "!\"#$%&()*+,-./:;<=>?@[\\]^_`\{|}~“”‘«»…—¿"
+
 test "any mark beside a word leaves its meaning alone" {
-  marks = "!\"#$%&()*+,-./:;<=>?@[\\]^_`\{|}~“”‘«»…—¿"
   for mark in marks.chars {
     for word in ["sea", "salt", "bram", "fear", "where"] {
       for question in ["so {word}{mark}", "so {mark}{word}", "so{mark}{word}{mark}then"] {
@@ -163,3 +164,34 @@ expect parse("nudge ada") fails :nudge
 expect parse("nudge ada bram nobody") fails :nudge
 expect parse("nudge nobody down") fails :nudge
 expect parse(each("the", "...")) fails :verb
+
+type Spelling = in_full | initial | label
+
+fn Spelling.of(self, name: Name) -> Text {
+  match self {
+    :in_full => name.title()
+    :initial => copy name.name[..1]
+    :label => "({name.title()}+2)"
+  }
+}
+
+// A nudge can't be undone, so it mustn't go ahead with only some of those that the player named.
+test "a nudge takes everyone that it names, or is refused" (
+  first: (Name, Spelling),
+  second: (Name, Spelling),
+  others: List<(Name, Spelling)>,
+) {
+  named = [first, second] + others
+  names = named.map(((name, _)) => name)
+  words = named.map(((name, spelling)) => spelling.of(name))
+  expect parse("nudge {words.join(" ")}") == :merge(names)
+  for mark in "{marks}'’".chars {
+    for at in 1..words.size {
+      line = "nudge {words[..at].join(" ")}{mark}{words[at..].join(" ")}"
+      merge = parse(line) catch :nudge { continue }
+      expect merge == :merge(names)
+    }
+
+    expect parse("nudge {words[0]}{mark}{words[1]} down") fails :nudge
+  }
+}
