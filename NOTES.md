@@ -25,7 +25,8 @@ None.
 - The rarest memory is the one that the fewest inside the drop share. In a tie, it's the stranger
   place, and anything from long ago is stranger than today's journey.
 - Any drops can be nudged together, however far apart. They meet at the lowest, and disturb no others.
-- A nudge that names a raindrop that isn't on the glass moves nothing.
+- A nudge that names a raindrop that isn't on the glass moves nothing. Nor does one with a word that
+  isn't understood, such as "ada+bram". Spaces or commas separate its names.
 - While it rains, a heavy drop slides two rows at each wait. A drop merges with any that it slides
   or lands on, and doesn't tell its story then unless it's asked.
 - After the last raindrop lands, each wait sends the highest drop to the sill.

@@ -79,9 +79,11 @@ fn words_of(line: [u8]) -> List<Text> {
   words
 }
 
-// A name can be given by its initial, or as the window shows it, as in "ada+2".
+// A name can be given by its initial, or as the window shows it, as in "ada+2". "ada+bram"
+// isn't a name, since to take it for Ada would pass over Bram.
 fn name_of(word: Str) -> Name? {
-  (typed, _) = word.cut('+')
+  (typed, suffix) = word.cut('+')
+  if suffix is some(count) and count.chars.any(c => unicode.is_letter(c)) { return none }
   Name.all.first_where(name => typed == name.name or typed == name.name[..1])
 }
 
