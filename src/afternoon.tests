@@ -119,6 +119,19 @@ test "a plain question is answered about its topic, or refused" {
     == "That means nothing to a raindrop. Type topics to see what does."
 }
 
+test "a mark beside whoever is asked doesn't get a question refused" {
+  var afternoon = Afternoon(4)
+  line = each(
+    "ask ada: did you love the sea?",
+    "ask Ada—did you love the sea?",
+    "ask “Ada” about the sea",
+    "ask Ada's drop about the sea",
+  )
+  expect afternoon.say(line) == "I rose from the sea, and found it repetitive."
+  expect afternoon.say("ask everyone: did you love the mill?")
+    == afternoon.say("ask about the mill")
+}
+
 test "any order of nudges gives the same story and the same farewell" (seed: u32, shuffle: Int) {
   var at_once = Afternoon(seed), piecemeal = Afternoon(seed), rng = random.new(shuffle)
   _ = at_once.say("nudge a b c d e f g")
