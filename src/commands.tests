@@ -82,6 +82,27 @@ test "any mark beside a word leaves its meaning alone" {
   }
 }
 
+test "a mark in any gap of a question is as good as a space" {
+  who = each("Ada", "b", "(Cleo+2)", "everyone", "about")
+  words: List<Text> = ["ask", who, "the", each("sea", "salt", "Dot", "fear"), "then"]
+  plain = parse(words.join(" "))
+  for mark in marks.chars {
+    for at in 0..=words.size {
+      for gap in ["{mark}", "{mark} ", " {mark}", " {mark} "] {
+        expect parse("{words[..at].join(" ")}{gap}{words[at..].join(" ")}") == plain
+      }
+    }
+  }
+}
+
+test "whoever is asked may have an ending, but the start of a contraction is no initial" {
+  mark = each("'", "’")
+  expect parse("ask Ada{mark}s drop about tea") == :ask(:ada, :place(:tea))
+  expect parse("ask everyone{mark}s opinion of tea") == :ask_everyone(:place(:tea))
+  expect parse("ask I{mark}d like to hear about tea") fails :ask
+  expect parse("ask {each("ada about ", "ada:")}o{mark}clock") fails :topic
+}
+
 test "an apostrophe may quote a word or end it, but what follows one names nothing" {
   mark = each("'", "’")
   expect parse("ask ada about the sea{mark}s mood") == :ask(:ada, :place(:sea))
@@ -163,6 +184,7 @@ expect parse("ask adam") fails :ask
 expect parse("nudge ada") fails :nudge
 expect parse("nudge ada bram nobody") fails :nudge
 expect parse("nudge nobody down") fails :nudge
+expect parse("nudge ada w/ bram") fails :nudge  // That isn't Wren.
 expect parse(each("the", "...")) fails :verb
 
 type Spelling = in_full | initial | label
