@@ -41,5 +41,6 @@ None.
 - "All" and "none" are for three or more, and a pair says "both" and "neither". "Of us" always means
   the whole drop. A bare number, as in "five loved the salt", replaces more than three names.
 - In a question, anything but a letter separates words, so "sea-salt" is two. What follows an
-  apostrophe is ignored, so "the sea's" names the sea, and "o'clock" names nothing.
+  apostrophe is ignored, so "the sea's" names the sea, but "o'clock" and "I'd" name nothing. That
+  goes for whoever is asked too, as in `ask ada: did you love the sea?`.
 - An initial is only a topic by itself, as in `ask ada about b`.

@@ -76,7 +76,22 @@ fn words_of(line: [u8]) -> List<Text> {
     if not word.is_empty() and not little_words.has(word) { words.push(word) }
   }
 
-  words
+  as_question(words) else words
+}
+
+// Frees a question's verb and whoever is asked from any marks, as in "ask ada: was it the sea?".
+// Other commands aren't read so loosely, since they can't be undone.
+fn as_question(typed: [Text]) -> List<Text>? {
+  var words = List<Text>()
+  for word in typed {
+    if words.size < 2 {
+      words.append(bare_words([word]).filter(part => not little_words.has(part)))
+    } else {
+      words.push(word)
+    }
+  }
+
+  if words is ["ask" | "interview", ..] { words } else { none }
 }
 
 // A name can be given by its initial, or as the window shows it, as in "ada+2". "ada+bram"
@@ -132,12 +147,17 @@ fn parse_topic(phrase: [Text]) -> Topic {
   :feeling(words.filter_map(word => Feeling.from_name(word)).first() else fail Misheard.topic)
 }
 
-// Splits words at anything but a letter, so that no mark can hide a topic. What follows an
-// apostrophe is dropped, since "the sea's" names a place and "five o'clock" doesn't.
+// Splits words at anything but a letter, so that no mark can hide a name or a topic.
 fn bare_words(phrase: [Text]) -> List<Text> {
   text = phrase.join(" ").replace("’", "'")
   parts = unicode.split_where(text, c => c != '\'' and not unicode.is_letter(c))
-  parts.map(part => copy part.trim_chars("'").cut('\'').0)
+  parts.map(part => without_ending(part.trim_chars("'"))).filter(word => not word.is_empty())
+}
+
+// "The sea's" names a place. "O'clock" and "I'd" stay whole, so that neither leaves an initial.
+fn without_ending(word: Str) -> Text {
+  (stem, _) = word.cut('\'')
+  if stem.size > 1 { stem } else { word }
 }
 
 fn place_of(word: Str) -> Place? { Place.all.first_where(place => place.is_named_by(word)) }
