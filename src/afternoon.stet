@@ -77,8 +77,14 @@ pub fn Afternoon.opening(self) -> Page {
 }
 
 pub fn Afternoon.respond(edit self, line: [u8]) -> Page {
+  claim commands.parse.calls.size == 1
   claim before Afternoon.obey(_, command, _) { commands.parse(line) returned command }
   claim if commands.parse returned _ { Afternoon.obey.calls.size == 1 }
+
+  // No line ends the afternoon early, even one that's refused.
+  claim if @is_over and not old @is_over {
+    @window.is_clear() or commands.parse(line) returned :quit
+  }
 
   var page = Page()
   @obey(commands.parse(line), edit page) catch e {
@@ -156,6 +162,8 @@ fn Afternoon.obey(edit self, command: Command, edit page: Page) {
   claim if succeeds {
     @is_over == (old @is_over or command is :quit or @window.is_clear())
   }
+
+  claim if fails { @is_over == old @is_over }
 
   match command {
     :look => page.draw(@window)
