@@ -1,7 +1,17 @@
 # Notes
 
 ## Open questions
-None.
+The examples are from afternoon 4.
+1. Should a place's plural or singular name it? Today a word has to be spelled as it's listed, so
+   `ask ada did you love the clouds?` gets "I never found something to love." The alternative is to
+   accept "clouds" and "frog", though "Fern" would have to stay the raindrop.
+2. Is "well" a place or an everyday word? Today it's always the place, so `ask ada well, did you love
+   the sea?` gets "I never lay at the bottom of a well." The alternative is to need "the well", "a
+   well" or "about well".
+3. Can two drops be asked at once? Today the second name is the topic, so `ask ada and bram about
+   fear` has Ada talk about Bram. The alternatives are to refuse it, or to have both answer.
+4. Should `wait` and `quit` be refused if more words follow? Today those are ignored, so `wait 5` and
+   `wait, what?` each wait once, and `quit it, ada` ends the afternoon.
 
 ## Rules that must always hold
 1. When a drop says all, most, half, both, neither, none or a number, that's exactly true of the

@@ -85,13 +85,14 @@ the well, and "anything but the sea" is about the sea. A word has to be spelled 
 - **Turning those facts into sentences,** including the spelling of numbers, what follows an answer's
   first sentence, and the words of an answer about a raindrop. src/listener.tests reads the words back
   and checks them against the raindrops, for drops of every size.
-- **The rest of a question:** splitting it into words, which words stand for which raindrop, that each
-  thing belongs to one story, putting a raindrop before a feeling, "where", the order in which drops
-  speak up, and that asking changes nothing.
+- **The rest of a question:** splitting it into words, which words stand for which place or raindrop,
+  that each thing belongs to one story, putting a raindrop before a feeling, "where", the order in
+  which drops speak up, and that asking changes nothing.
 - **The play:** reading other commands, which drops a nudge moves, the weather, the narrator, the
-  drawing and the printing, that the right raindrops speak after a merge or at the sill, and that each
-  gets one farewell. Generated afternoons are questioned, nudged and played to their end against plain
-  models, and test/run.sh merges all twenty-six in the built program.
+  drawing, that an answer or the puddle's last word is printed once it's made, that the right raindrops
+  speak after a merge or at the sill, and that each gets one farewell. Generated afternoons are
+  questioned, nudged and played to their end against plain models, and test/run.sh merges all
+  twenty-six in the built program.
 
 Indexes, ranges and preconditions that the compiler can't prove are checked at run time. The proofs
 are about calls that return, and don't say that those checks always pass.
