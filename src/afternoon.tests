@@ -398,3 +398,21 @@ test "topics lists every place and feeling, by the word that asks about it" {
     expect words.has(word) == (subject is not :raindrop(_))
   }
 }
+
+test "a remark that begins with quit doesn't draw the curtain" {
+  var afternoon = Afternoon(4)
+  expect afternoon.say(each("quit it, ada", "exit the cloud"))
+    == "To draw the curtain, type quit by itself."
+  expect afternoon == Afternoon(4)
+  expect afternoon.say("Quit!")
+    == "You draw the curtain. Behind it, very quietly, the talk goes on."
+  expect afternoon.is_over
+}
+
+test "a remark that begins with wait lets no time pass" {
+  var afternoon = Afternoon(4)
+  expect afternoon.say(each("wait, what?", "wait 5", "w 2"))
+    == "To let time pass, type wait by itself."
+  expect afternoon == Afternoon(4)
+  expect afternoon.say("wait...").starts_with("Hob blows in sideways. Ivy taps on the glass")
+}
