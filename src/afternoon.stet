@@ -86,6 +86,9 @@ pub fn Afternoon.respond(edit self, line: [u8]) -> Page {
     @window.is_clear() or commands.parse(line) returned :quit
   }
 
+  // A line that's refused changes nothing.
+  claim if commands.parse failed _ or Afternoon.obey failed _ { identical(self, old self) }
+
   var page = Page()
   @obey(commands.parse(line), edit page) catch e {
     match e {
@@ -163,7 +166,7 @@ fn Afternoon.obey(edit self, command: Command, edit page: Page) {
     @is_over == (old @is_over or command is :quit or @window.is_clear())
   }
 
-  claim if fails { @is_over == old @is_over }
+  claim if fails { identical(self, old self) }
 
   match command {
     :look => page.draw(@window)

@@ -217,3 +217,32 @@ test "a nudge takes everyone that it names, or is refused" (
     expect parse("nudge {words[0]}{mark}{words[1]} down") fails :nudge
   }
 }
+
+// Neither can be undone, so the line mustn't be able to mean anything else.
+test "a line quits or waits only if its verb is all of its letters and digits" (drawn: Text) {
+  signs = "{marks}'’ 05xé雨٣".chars.map(c => "{c}")
+  for extra in [drawn] + signs + little_words + ["wait", "quit"] {
+    for verb in ["quit", "Exit", "WAIT", "w"] {
+      for line in ["{verb} {extra}", "{verb}{extra}", "{verb},{extra}!", "{extra} {verb}"] {
+        command = parse(line) catch _ { continue }
+        said = unicode.split_where(line, c => not unicode.is_letter(c) and not unicode.is_digit(c))
+        if command is :quit { expect said.join("").lower_ascii() is "quit" | "exit" }
+        if command is :wait { expect said.join("").lower_ascii() is "wait" | "w" }
+      }
+    }
+  }
+}
+
+test "marks beside quit or wait are let pass, and anything more is refused" {
+  marked = each("", "!", "...", " -", ", ?")
+  more = each(" the", " and", " 0", " é", " ٣", " quit", " wait")
+  for verb in ["quit", "exit"] {
+    expect parse("{verb}{marked}") == :quit
+    expect parse("{verb}{more}") fails _
+  }
+
+  for verb in ["wait", "w"] {
+    expect parse("{verb}{marked}") == :wait
+    expect parse("{verb}{more}") fails _
+  }
+}
