@@ -10,8 +10,6 @@ The examples are from afternoon 4.
    well" or "about well".
 3. Can two drops be asked at once? Today the second name is the topic, so `ask ada and bram about
    fear` has Ada talk about Bram. The alternatives are to refuse it, or to have both answer.
-4. Should `wait` and `quit` be refused if more words follow? Today those are ignored, so `wait 5` and
-   `wait, what?` each wait once, and `quit it, ada` ends the afternoon.
 
 ## Rules that must always hold
 1. When a drop says all, most, half, both, neither, none or a number, that's exactly true of the
@@ -26,6 +24,7 @@ The examples are from afternoon 4.
 7. A drop never answers about a place that the question didn't name.
 8. A question that names a place is answered about that place, whatever other words come with it.
    If it names several, the first counts.
+9. A line that's refused changes nothing: no time passes, and the afternoon goes on.
 
 ## Other rules
 - Seven raindrops are on the glass at the start. Only `wait` passes time, and each lands two more.

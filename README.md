@@ -32,6 +32,9 @@ In afternoon 4, `nudge ada bram cleo` makes a drop that says, among other things
 
 A drop answers to any name inside it, or just the initial, as in `nudge a b c`.
 
+`wait` (or `w`) and `quit` (or `exit`) can't be undone, so they act only if no other letter or digit
+is on the line. `Quit!` quits, but `quit it, ada` and `wait 5` are refused.
+
 ## Asking questions
 You can ask in your own words, as in `ask ada did you love the sea?`. One rule finds the topic, for a
 drop or for the whole window:

@@ -22,6 +22,8 @@ pub table Misheard | advice: Str {
   ask              | "Ask whom? Give one name from the window, as in: ask ada, or: ask ada about the sea"
   topic            | "That means nothing to a raindrop. Type topics to see what does."
   nudge            | "Nudge whom, and where? Try: nudge ada to bram, or: nudge ada down"
+  wait             | "To let time pass, type wait by itself."
+  quit             | "To draw the curtain, type quit by itself."
 }
 
 const punctuation = ascii_set(".?!\"'()")
@@ -56,14 +58,19 @@ pub fn parse(line: [u8]) -> Command {
   rest = words[1..]
   match verb {
     "look" | "l" => :look
-    "wait" | "w" => :wait
+    "wait" | "w" => if stands_alone(verb, line) { :wait } else { fail Misheard.wait }
     "help" | "?" => :help
     "topics" => :topics
-    "quit" | "exit" => :quit
+    "quit" | "exit" => if stands_alone(verb, line) { :quit } else { fail Misheard.quit }
     "ask" | "interview" => parse_question(rest)
     "nudge" | "merge" => parse_nudge(rest)
     else => fail Misheard.verb
   }
+}
+
+// Whether a line has no letter or digit but its verb's. Even a little word counts here.
+fn stands_alone(verb: Str, line: [u8]) -> Bool {
+  line.utf8_lossy().char_list().count(c => unicode.is_letter(c) or unicode.is_digit(c)) == verb.size
 }
 
 fn words_of(line: [u8]) -> List<Text> {

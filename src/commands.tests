@@ -238,11 +238,11 @@ test "marks beside quit or wait are let pass, and anything more is refused" {
   more = each(" the", " and", " 0", " é", " ٣", " quit", " wait")
   for verb in ["quit", "exit"] {
     expect parse("{verb}{marked}") == :quit
-    expect parse("{verb}{more}") fails _
+    expect parse("{verb}{more}") fails :quit
   }
 
   for verb in ["wait", "w"] {
     expect parse("{verb}{marked}") == :wait
-    expect parse("{verb}{more}") fails _
+    expect parse("{verb}{more}") fails :wait
   }
 }
