@@ -416,3 +416,28 @@ test "a remark that begins with wait lets no time pass" {
   expect afternoon == Afternoon(4)
   expect afternoon.say("wait...").starts_with("Hob blows in sideways. Ivy taps on the glass")
 }
+
+test "a plural or a singular doesn't hide a place" {
+  var afternoon = Afternoon(4)
+  expect afternoon.say("ask ada did you love the clouds?")
+    == "I crossed the hills in a long grey cloud, and thought it a kind of queue."
+  expect afternoon.say("ask ada about a frog") == "I never lifted off a marsh at dawn."
+  expect afternoon.say("ask ada about snowmen") == "I never held up the nose of a snowman."
+  expect afternoon.say("ask ada about a tooth") == "I never passed through a dinosaur."
+  expect afternoon.say("ask everyone about churches")
+    == "Cleo: I fell past the church clock, and loved being on time. "
+      + "Ada: I fell past the church clock, and jumped when it struck. "
+      + "Nobody else has anything to add."
+}
+
+test "Fern is the raindrop, leaves and speech name nothing, and well is the place" {
+  var afternoon = Afternoon(4)
+  expect afternoon.say("ask ada about fern")
+    == "I rose from the sea. So did Fern, who loved the salt. "
+      + "I crossed the hills in a long grey cloud. So did Fern, who thought it a kind of queue."
+  expect afternoon.say("ask ada about ferns") == "I never passed through a dinosaur."
+  expect afternoon.say("ask ada who leaves first") == Misheard.topic.advice
+  expect afternoon.say("ask ada for a speech") == Misheard.topic.advice
+  expect afternoon.say("ask ada well, did you love the sea?")
+    == "I never lay at the bottom of a well."
+}
