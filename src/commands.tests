@@ -30,6 +30,16 @@ test "every place can be asked about by its name" {
   expect parse("ask ada about the {place.name}") == :ask(:ada, :place(place))
 }
 
+test "feelings and raindrops have no plurals, and ferns are the dinosaur's" {
+  word = each(Feeling.all.map(feeling => feeling.name) + Name.all.map(name => name.name))
+  plural = "{word}{each("s", "es")}"
+  if plural == "ferns" {
+    expect parse("ask ada about {plural}") == :ask(:ada, :place(:dinosaur))
+  } else {
+    expect parse("ask ada about {plural}") fails :topic
+  }
+}
+
 test "a word from a story asks about its place if it names it, and otherwise about no place" {
   for place in Place.all {
     for word in story_words(place) {
