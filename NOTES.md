@@ -2,13 +2,7 @@
 
 ## Open questions
 The examples are from afternoon 4.
-1. Should a place's plural or singular name it? Today a word has to be spelled as it's listed, so
-   `ask ada did you love the clouds?` gets "I never found something to love." The alternative is to
-   accept "clouds" and "frog", though "Fern" would have to stay the raindrop.
-2. Is "well" a place or an everyday word? Today it's always the place, so `ask ada well, did you love
-   the sea?` gets "I never lay at the bottom of a well." The alternative is to need "the well", "a
-   well" or "about well".
-3. Can two drops be asked at once? Today the second name is the topic, so `ask ada and bram about
+1. Can two drops be asked at once? Today the second name is the topic, so `ask ada and bram about
    fear` has Ada talk about Bram. The alternatives are to refuse it, or to have both answer.
 
 ## Rules that must always hold
@@ -22,8 +16,8 @@ The examples are from afternoon 4.
 5. Whatever reaches the sill says farewell, once, for everyone inside it and for nobody else.
 6. Raindrops that have merged never come apart, and none vanishes from the glass except by the sill.
 7. A drop never answers about a place that the question didn't name.
-8. A question that names a place is answered about that place, whatever other words come with it.
-   If it names several, the first counts.
+8. A question that names a place, in the singular or the plural, is answered about that place,
+   whatever other words come with it. If it names several, the first counts.
 9. A line that's refused changes nothing: no time passes, and the afternoon goes on.
 
 ## Other rules

@@ -44,12 +44,14 @@ drop or for the whole window:
 - A place is named by its name in `topics`, or by a thing that's peculiar to its story, such as salt,
   church, frogs, lightning or queue. src/places.stet lists them. Verbs and everyday words name
   nothing, and "fear" is always the feeling.
+- The singular and the plural both name a place, as in clouds, snowmen, frog and tooth. But "Fern" is
+  the raindrop, and "leaves" and "speech" name nothing. Feelings and raindrops have no plurals.
 - A question to one drop that has no topic gets its life story if it has the word "where". Any other
   question with no topic is refused.
 
 The limit is that a drop spots words, and doesn't understand English. "Did you sleep well?" is about
-the well, and "anything but the sea" is about the sea. A word has to be spelled as it's listed, so
-"clouds", "frog" and "afraid" name nothing.
+the well, and "anything but the sea" is about the sea. A feeling has to be spelled as it's listed, so
+"afraid" and "bored" name nothing.
 
 ## What's proved
 **Counting**

@@ -21,6 +21,21 @@ pub fn listed(items: [Text]) -> Text {
   "{items[..items.size - 1].join(", ")} and {items[items.size - 1]}"
 }
 
+// Returns the ways to spell a noun's plural. It knows just the irregular ones in the places'
+// stories.
+pub fn plurals(noun: Str) -> List<Text> {
+  match noun {
+    "baby" | "laundry" => ["{noun.trim_suffix("y")}ies"]
+    "echo" => ["echoes"]
+    "handkerchief" => ["handkerchiefs", "handkerchieves"]
+    "leaf" => ["leaves"]
+    "snowman" => ["snowmen"]
+    "tooth" => ["teeth"]
+    _ if noun.ends_with("ch") or noun.ends_with("sh") => ["{noun}es"]
+    else => ["{noun}s"]
+  }
+}
+
 pub fn capitalized(phrase: Str) -> Text {
   first = phrase.first_bytes(1)
   "{first.upper_ascii()}{phrase[first.size..]}"

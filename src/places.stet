@@ -1,4 +1,5 @@
 // The places that a raindrop can have been, and what it can have thought of them.
+import ./english
 
 // The parts of a life, in the order that a drop tells them.
 pub type Chapter = rising | drifting | falling | long_ago
@@ -90,39 +91,48 @@ table opinions(place: Place) -> (Str, Str, Str) {
   :comet    => ("loved having a tail", "feared the landing", "found space mainly empty")
 }
 
-pub fn Place.is_named_by(self, word: Str) -> Bool {
-  word == @name or things(self).any(thing => thing == word)
+pub fn Place.is_named_by(self, word: Str) -> Bool { words_by_place[Int(self)].has(word) }
+
+const words_by_place: List<List<Text>> = Place.all.map(place => words_for(place))
+
+// "Fern" is a raindrop, and the others could turn up in any question.
+const misleading_forms: List<Text> = ["fern", "leaves", "speech"]
+
+fn words_for(place: Place) -> List<Text> {
+  nouns = things(place) + [copy place.name]
+  forms = nouns + nouns.flat_map(noun => english.plurals(noun))
+  forms.filter(form => not misleading_forms.has(form))
 }
 
-// What a player may pick up on in a place's story. These are chosen by hand, since a word that's in
-// only one story may still be a verb ("leaves") or turn up in any question ("first", "sky").
+// What a player may pick up on in a place's story, in the singular. These are chosen by hand, since
+// a word that's in only one story may still turn up in any question ("first", "sky").
 table things(place: Place) -> List<Text> {
   :sea      => ["salt"]
-  :marsh    => ["frogs", "heron"]
-  :laundry  => ["pegs", "socks"]
+  :marsh    => ["frog", "heron"]
+  :laundry  => ["peg", "sock"]
   :horse    => ["gallop"]
   :kettle   => []
-  :cloud    => ["hills", "queue"]
+  :cloud    => ["hill", "queue"]
   :storm    => ["lightning", "thunder"]
   :fog      => []
-  :ice      => ["stars"]
+  :ice      => ["star"]
   :clock    => ["church"]
   :oak      => ["leaf"]
-  :crow     => ["feathers", "birds"]
+  :crow     => ["feather", "bird"]
   :umbrella => ["hat"]
   :rainbow  => []
   :tea      => ["cup", "spoon"]
-  :well     => ["bucket", "coins"]
+  :well     => ["bucket", "coin"]
   :bath     => ["baby", "plughole", "duck"]
   :snowman  => ["nose"]
   :mill     => ["wheel", "bread"]
-  :cave     => ["echo", "bats", "stalactite"]
-  :peach    => ["wasps"]
+  :cave     => ["echo", "bat", "stalactite"]
+  :peach    => ["wasp"]
   :painting => []
   :glacier  => []
   :whale    => []
-  :wedding  => ["cheek", "handkerchief", "speeches"]
+  :wedding  => ["cheek", "handkerchief", "speech"]
   :letter   => []
-  :dinosaur => ["teeth", "ferns"]
+  :dinosaur => ["tooth", "fern"]
   :comet    => ["tail"]
 }

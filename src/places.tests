@@ -26,14 +26,15 @@ test "no phrase has a counting word of its own, or a verb that depends on the co
 test "a thing is in its own place's story, and in no other" {
   for place in Place.all {
     for thing in things(place) {
-      expect Place.all.filter(other => story_words(other).has(thing)) == [place]
+      forms = forms_in_dictionary(thing)
+      expect Place.all.filter(other => story_words(other).any(word => forms.has(word))) == [place]
     }
   }
 }
 
 test "a word that names a place names nothing else" {
   for place in Place.all {
-    for word in things(place) + [copy place.name] {
+    for word in words_for(place) {
       expect Place.all.filter(other => other.is_named_by(word)) == [place]
       expect Feeling.from_name(word) is none and Name.from_name(word) is none
     }
