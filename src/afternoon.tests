@@ -441,3 +441,40 @@ test "Fern is the raindrop, leaves and speech name nothing, and well is the plac
   expect afternoon.say("ask ada well, did you love the sea?")
     == "I never lay at the bottom of a well."
 }
+
+test "drops that are asked together each answer, even one that knows nothing of the topic" {
+  var afternoon = Afternoon(4)
+  expect afternoon.say("ask ada and bram about fear")
+    == "Ada: I took fright. I fell past the church clock, and jumped when it struck. "
+      + "I once turned a mill wheel, and dared not look down. "
+      + "Bram: I took fright. I dripped through an oak, and dreaded every edge."
+  expect afternoon.say("ask dot, cleo and a: did you love the seas?")
+    == "Dot: I never rose from the sea. "
+      + "Cleo: I rose from the sea, and loved the salt. "
+      + "Ada: I rose from the sea, and found it repetitive."
+  expect afternoon.say("ask bram and ada")
+    == "{afternoon.say("ask bram")} {afternoon.say("ask ada")}"
+}
+
+test "a name that isn't in a list straight after the verb is a topic" {
+  var afternoon = Afternoon(4)
+  expect afternoon.say(each("ask ada bram", "ask ada, bram", "ask ada about bram and cleo"))
+    == "I rose from the sea. So did Bram, who loved the salt. "
+      + "I crossed the hills in a long grey cloud. So did Bram, who thought it a kind of queue."
+}
+
+test "a drop that's asked by two of its names answers once" {
+  var afternoon = Afternoon(4)
+  _ = afternoon.say("nudge ada bram")
+  both = "Both of us rose from the sea: Bram loved the salt, but Ada found it repetitive."
+  expect afternoon.say("ask bram, cleo and ada about the sea")
+    == "Ada's drop of two: {both} Cleo: I rose from the sea, and loved the salt."
+  expect afternoon.say("ask ada and bram about the sea") == both
+}
+
+test "a question to several drops is refused once, and then nobody answers" {
+  var afternoon = Afternoon(4)
+  expect afternoon.say("ask ada and bram about pizza") == Misheard.topic.advice
+  expect afternoon.say("ask ada and zed about the sea") == "Zed is still somewhere overhead."
+  expect afternoon.say("ask ada and bram about zed") == "Zed is still somewhere overhead."
+}
