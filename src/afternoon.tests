@@ -478,3 +478,73 @@ test "a question to several drops is refused once, and then nobody answers" {
   expect afternoon.say("ask ada and zed about the sea") == "Zed is still somewhere overhead."
   expect afternoon.say("ask ada and bram about zed") == "Zed is still somewhere overhead."
 }
+
+// A plain model of a question to several, made from what each replies when it's asked alone.
+fn Afternoon.expected_of_several(edit self, names: [Name], question: Str) -> Text {
+  replies = names.map(name => @say("ask {name.name}{question}"))
+  if names.find_where(name => @window.position(name) is not :glass(_)) is some(absent) {
+    return replies[absent]
+  }
+
+  spots = names.map(name => @spot_of(name))
+  is_refused = replies[0] == Misheard.topic.advice or replies[0].ends_with("somewhere overhead.")
+  if is_refused or spots.all(spot => spot == spots[0]) { return replies[0] }
+
+  is_story = question is "" | "?" | " where have you been"
+  var said = List<Text>()
+  for at, spot in spots {
+    if spots[..at].has(spot) { continue }
+    said.push(if is_story { replies[at] } else { "{@label(spot)}: {replies[at]}" })
+  }
+
+  said.join(" ")
+}
+
+// Lists names in one of the ways that a player might, always with "and" before the last.
+fn typed_list(names: [Name], edit rng: random.Rng) -> Text {
+  gaps: List<Text> = [" and ", ", AND ", "—and—", ", ", ",", " ", "; "]
+  var typed = ""
+  for at, name in names {
+    if at > 0 {
+      typed.add(gaps[rng.below(if at == names.size - 1 { 3 } else { gaps.size })])
+    }
+
+    spellings = [name.title(), copy name.name[..1], "({name.title()}+2)"]
+    typed.add(spellings[rng.below(spellings.size)])
+  }
+
+  typed
+}
+
+test "on any afternoon, drops asked together each say what they would alone, once" (seed: u32) {
+  var afternoon = partly_played(seed), rng = random.new(seed)
+  before = copy afternoon
+
+  // Two may be absent. The rest are on the glass, so that most questions get an answer.
+  var choices = Name.all.filter(name => before.window.position(name) is :glass(_))
+  for _ in 0..2 { choices.push(Name.all[rng.below(Name.all.size)]) }
+  other = choices[rng.below(choices.size)].name
+  place = Place.all[rng.below(Place.all.size)].name
+  questions: List<Text> = [
+    "",
+    "?",
+    " where have you been",
+    " about",
+    " about a pizza",
+    " about fear",
+    " about zed",
+    ": did {other} love the {place}?",
+    " and the {place}",
+    " where was the {place}",
+    " {other}",
+    " about {other[..1]}",
+    " about {other} and ada",
+  ]
+
+  for question in questions {
+    names = List.filled_by(2 + rng.below(4), _ => choices[rng.below(choices.size)])
+    expected = afternoon.expected_of_several(names, question)
+    expect afternoon.say("ask {typed_list(names, edit rng)}{question}") == expected
+    expect afternoon == before
+  }
+}
