@@ -1,10 +1,5 @@
 # Notes
 
-## Open questions
-The examples are from afternoon 4.
-1. Can two drops be asked at once? Today the second name is the topic, so `ask ada and bram about
-   fear` has Ada talk about Bram. The alternatives are to refuse it, or to have both answer.
-
 ## Rules that must always hold
 1. When a drop says all, most, half, both, neither, none or a number, that's exactly true of the
    raindrops inside it.
@@ -19,6 +14,8 @@ The examples are from afternoon 4.
 8. A question that names a place, in the singular or the plural, is answered about that place,
    whatever other words come with it. If it names several, the first counts.
 9. A line that's refused changes nothing: no time passes, and the afternoon goes on.
+10. A drop that's asked along with others says just what it would say if it were asked alone, and
+    says it once.
 
 ## Other rules
 - Seven raindrops are on the glass at the start. Only `wait` passes time, and each lands two more.
@@ -47,3 +44,7 @@ The examples are from afternoon 4.
   apostrophe is ignored, so "the sea's" names the sea, but "o'clock" and "I'd" name nothing. That
   goes for whoever is asked too, as in `ask ada: did you love the sea?`.
 - An initial is only a topic by itself, as in `ask ada about b`.
+- Marks and little words such as "the" don't break a list of those who are asked, and it needs no
+  commas. It ends at the last name that follows an "and", so `ask ada and bram cleo` is about Cleo.
+- A question with no topic is refused for that, even if someone who is asked isn't on the glass. If
+  the topic is overhead and someone who is asked is absent too, the reply is about the one who's asked.

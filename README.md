@@ -23,6 +23,7 @@ In afternoon 4, `nudge ada bram cleo` makes a drop that says, among other things
 | `look` | see the window. `(Ada+2)` is Ada and two others |
 | `ask ada` | hear a drop's life story |
 | `ask ada about the sea` | ask about a place, a feeling (`fear`) or another raindrop (`bram`) |
+| `ask ada and bram about fear` | put a question to several drops |
 | `ask about the sea` | put a question to the whole window |
 | `topics` | see what there is to ask about |
 | `nudge ada to bram` | join two drops, or more |
@@ -53,6 +54,19 @@ The limit is that a drop spots words, and doesn't understand English. "Did you s
 the well, and "anything but the sea" is about the sea. A feeling has to be spelled as it's listed, so
 "afraid" and "bored" name nothing.
 
+### Asking several drops
+Names or initials that come straight after the verb, with "and" before the last, are all asked, as in
+`ask ada and bram`, `ask ada, bram and cleo` or `ask a and b and c`. In `ask ada bram` and
+`ask ada about bram and cleo`, Ada alone is asked, about Bram.
+
+- The topic is found in the words after those names. Each drop answers once, under its label, in the
+  order first named, even if it knows nothing of the topic.
+- If nothing follows the names, or there's "where" and no topic, each tells its life story, with no
+  label. Any other question with no topic is refused.
+- If all the names are in one drop, it replies as if it were asked alone.
+- If one of those asked isn't on the glass, nobody answers, and the narrator says where the first such
+  raindrop is.
+
 ## What's proved
 **Counting**
 - The choice of all, most, half, both, neither, none or a number fits the count of raindrops exactly.
@@ -76,12 +90,19 @@ the well, and "anything but the sea" is about the sea. A feeling has to be spell
   the sill. It tells the memory that the most share, with a counting word that fits. No other command
   but `quit` ends the afternoon.
 
+**Refusals**
+- A line that's refused, because it isn't understood or names a raindrop that isn't there, changes
+  nothing. No time passes, and the afternoon goes on.
+
 **Questions,** once they're split into words
 - The topic is never a place that none of the words names. If any of them names a place, the topic is
   the first that's named, whatever the other words are.
-- A question to one drop that has a topic gets one answer, made from the drop that was named and the
-  topic that was found. It's refused only if that drop isn't on the glass, or if it's about a raindrop
-  that hasn't landed. A life story is made from the drop that was named, too.
+- A list of those who are asked runs to the last name that follows an "and", and never past a word
+  that isn't a name. Without such a list, just the first word says who is asked.
+- A question that has a topic gets one answer from each drop that was named, in the order first named,
+  made from that drop and the topic that was found. Being asked with others only adds a label. It's
+  refused only if one of them isn't on the glass, or if it's about a raindrop that hasn't landed, and
+  then nobody answers. Life stories are made from the drops that were named too, once each.
 - At a question to the whole window, each drop that knows of the topic answers once, for itself, and
   no other does.
 - An answer about a place or a feeling opens with that drop's sentence for that place or feeling.
@@ -90,14 +111,15 @@ the well, and "anything but the sea" is about the sea. A feeling has to be spell
 - **Turning those facts into sentences,** including the spelling of numbers, what follows an answer's
   first sentence, and the words of an answer about a raindrop. src/listener.tests reads the words back
   and checks them against the raindrops, for drops of every size.
-- **The rest of a question:** splitting it into words, which words stand for which place or raindrop,
-  that each thing belongs to one story, putting a raindrop before a feeling, "where", the order in
-  which drops speak up, and that asking changes nothing.
-- **The play:** reading other commands, which drops a nudge moves, the weather, the narrator, the
-  drawing, that an answer or the puddle's last word is printed once it's made, that the right raindrops
-  speak after a merge or at the sill, and that each gets one farewell. Generated afternoons are
-  questioned, nudged and played to their end against plain models, and test/run.sh merges all
-  twenty-six in the built program.
+- **The rest of a question:** splitting it into words, and parting those who are asked from the rest,
+  which words stand for which place or raindrop, including plurals, that each thing belongs to one
+  story, putting a raindrop before a feeling, when a life story is told, the order in which the whole
+  window speaks up, and that asking changes nothing.
+- **The play:** reading other commands, including that `wait` and `quit` have to stand alone, which
+  drops a nudge moves, the weather, the narrator, the drawing, that an answer or the puddle's last word
+  is printed once it's made, that the right raindrops speak after a merge or at the sill, and that each
+  gets one farewell. Generated afternoons are questioned, nudged and played to their end against plain
+  models, and test/run.sh merges all twenty-six in the built program.
 
 Indexes, ranges and preconditions that the compiler can't prove are checked at run time. The proofs
 are about calls that return, and don't say that those checks always pass.

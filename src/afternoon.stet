@@ -102,8 +102,15 @@ pub fn Afternoon.respond(edit self, line: [u8]) -> Page {
   page
 }
 
-spec fn is_drop_of(pane: Window, name: Name, members: [Raindrop]) -> Bool {
-  pane.position(name) is :glass(spot) and identical(members, pane.inside(spot))
+spec fn are_on_glass(pane: Window, names: [Name]) -> Bool {
+  every name in names { pane.position(name) is :glass(_) }
+}
+
+// Each drop that has one of the names inside is listed once, and no other is.
+spec fn are_drops_of(pane: Window, names: [Name], spots: [Spot]) -> Bool {
+  every spot: Spot {
+    spots.count_of(spot) == Int(any name in names { pane.position(name) == :glass(spot) })
+  }
 }
 
 spec fn is_about(pane: Window, topic: Topic, subject: Subject) -> Bool {
@@ -121,34 +128,37 @@ spec fn is_overhead(pane: Window, topic: Topic) -> Bool {
 fn Afternoon.obey(edit self, command: Command, edit page: Page) {
   spec pane = old @window
 
-  // A question gets one reply, from the drop that was named, about the topic that was found. It's
-  // refused only if that drop isn't on the glass, or if it's about a raindrop that hasn't landed.
-  claim if command is :ask(name, topic) {
-    succeeds == (pane.position(name) is :glass(_) and not is_overhead(pane, topic))
-      and Page.quote.calls.size == Int(succeeds)
+  // A question is put once to the drops that were named, about the topic that was found. It's
+  // refused only if one of them isn't on the glass, or if it's about a raindrop that hasn't landed.
+  claim if command is :ask(names, topic) {
+    succeeds == (are_on_glass(pane, names) and not is_overhead(pane, topic))
+      and Afternoon.ask.calls.size == Int(succeeds)
   }
 
-  claim before Page.quote(_, speech) {
-    if command is :ask(name, topic) {
-      last interview.answer(members, subject) returned answer
-        and is_drop_of(pane, name, members)
-        and is_about(pane, topic, subject)
-        and speech == [answer]
-    }
+  claim before Afternoon.ask(asker, spots, subject, _) {
+    command is :ask(names, topic)
+      and identical(asker.window, pane)
+      and are_drops_of(pane, names, spots)
+      and is_about(pane, topic, subject)
   }
 
-  // So does a request for a life story.
-  claim if command is :interview(name) {
-    succeeds == (pane.position(name) is :glass(_)) and Page.quote.calls.size == Int(succeeds)
+  // So is a request for life stories.
+  claim if command is :interview(names) {
+    succeeds == are_on_glass(pane, names) and Afternoon.tell_stories.calls.size == Int(succeeds)
   }
 
-  claim before Page.quote(_, speech) {
-    if command is :interview(name) {
-      last voice.autobiography(members) returned story
-        and is_drop_of(pane, name, members)
-        and speech == story
-    }
+  claim before Afternoon.tell_stories(asker, spots, _) {
+    command is :interview(names)
+      and identical(asker.window, pane)
+      and are_drops_of(pane, names, spots)
   }
+
+  // Nobody else speaks at either, and at a refusal nobody does.
+  claim if succeeds and command is :ask(names, _) | :interview(names) and names.size > 0 {
+    Page.quote.calls.size == (old self).spots_of(names).size
+  }
+
+  claim if fails { Page.quote never called }
 
   // The whole window is asked about the topic that was found.
   claim if command is :ask_everyone(topic) and not is_overhead(pane, topic) {
@@ -177,9 +187,8 @@ fn Afternoon.obey(edit self, command: Command, edit page: Page) {
       page.narrate("You draw the curtain. Behind it, very quietly, the talk goes on.")
       @is_over = true
     }
-    :interview(name) => page.quote(voice.autobiography(@window.inside(@spot_of(name))))
-    :ask(name, topic) =>
-      page.quote([interview.answer(@window.inside(@spot_of(name)), @subject(topic))])
+    :interview(names) => @tell_stories(@spots_of(names), edit page)
+    :ask(names, topic) => @ask(@spots_of(names), @subject(topic), edit page)
     :ask_everyone(topic) => @ask_everyone(@subject(topic), edit page)
     :merge(names) => @merge(names, edit page)
     :send_down(name) => @run(@spot_of(name), window.rows, edit page)
@@ -204,6 +213,25 @@ fn Afternoon.spot_of(self, name: Name) -> Spot {
   }
 }
 
+spec fn first_mention(pane: Window, names: [Name], spot: Spot) -> Int {
+  names.find_where(name => pane.position(name) == :glass(spot)) else names.size
+}
+
+// Returns the spots of the named drops, in the order that each is first named.
+fn Afternoon.spots_of(self, names: [Name]) -> List<Spot> {
+  claim succeeds == are_on_glass(@window, names)
+  claim if succeeds { are_drops_of(@window, names, result) }
+  claim if succeeds {
+    every at in 1..result.size {
+      first_mention(@window, names, result[at - 1]) < first_mention(@window, names, result[at])
+    }
+  }
+
+  var spots = List<Spot>()
+  for name in names { spots.push_unique(@spot_of(name)) }
+  spots
+}
+
 fn list_topics(edit page: Page) {
   page.narrate("Places: {Place.all.map(place => place.name).join(", ")}.")
   page.narrate("Feelings: {Feeling.all.map(feeling => feeling.name).join(", ")}.")
@@ -219,6 +247,39 @@ fn Afternoon.subject(self, topic: Topic) -> Subject {
   }
 }
 
+fn Afternoon.tell_stories(self, spots: [Spot], edit page: Page) {
+  claim Page.quote.calls.size == spots.size
+  claim before Page.quote(_, speech) {
+    spots.get(Page.quote.calls.size) is some(spot)
+      and speech == voice.autobiography(@window.inside(spot))
+  }
+
+  for spot in spots { page.quote(voice.autobiography(@window.inside(spot))) }
+}
+
+fn Afternoon.ask(self, spots: [Spot], subject: Subject, edit page: Page) {
+  // Each drop gives its own answer in turn. Being asked with others only adds a label.
+  claim Page.quote.calls.size == spots.size
+  claim before Page.quote(_, speech) {
+    spots.get(Page.quote.calls.size) is some(spot)
+      and if spots.size == 1 {
+        speech == [interview.answer(@window.inside(spot), subject)]
+      } else {
+        speech == ["{@label(spot)}: {interview.answer(@window.inside(spot), subject)}"]
+      }
+  }
+
+  if spots is [only] {
+    return page.quote([interview.answer(@window.inside(only), subject)])
+  }
+
+  for spot in spots { page.quote([@labelled_answer(spot, subject)]) }
+}
+
+fn Afternoon.labelled_answer(self, spot: Spot, subject: Subject) -> Text {
+  "{@label(spot)}: {interview.answer(@window.inside(spot), subject)}"
+}
+
 fn Afternoon.ask_everyone(self, subject: Subject, edit page: Page) {
   // Each speaker is quoted in turn, and nothing else is.
   claim Page.quote.calls.size == @speakers(subject).size
@@ -228,9 +289,7 @@ fn Afternoon.ask_everyone(self, subject: Subject, edit page: Page) {
   }
 
   speakers = @speakers(subject)
-  for spot in speakers {
-    page.quote(["{@label(spot)}: {interview.answer(@window.inside(spot), subject)}"])
-  }
+  for spot in speakers { page.quote([@labelled_answer(spot, subject)]) }
 
   if speakers.is_empty() {
     page.narrate("Nobody on the glass knows anything about that.")
@@ -251,8 +310,7 @@ fn Afternoon.speakers(self, subject: Subject) -> List<Spot> {
 
 fn Afternoon.merge(edit self, names: [Name], edit page: Page) {
   // Every name is looked up first, so that a mistake in the last one moves nothing.
-  var spots = List<Spot>()
-  for name in names { spots.push_unique(@spot_of(name)) }
+  spots = @spots_of(names)
   if spots.size < 2 {
     return page.narrate("That is one drop already. It wobbles politely.")
   }

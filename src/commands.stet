@@ -11,8 +11,8 @@ pub type Command =
   | help
   | topics
   | quit
-  | interview(Name)
-  | ask(Name, Topic)
+  | interview(List<Name>)
+  | ask(List<Name>, Topic)
   | ask_everyone(Topic)
   | merge(List<Name>)
   | send_down(Name)
@@ -26,34 +26,43 @@ pub table Misheard | advice: Str {
   quit             | "To draw the curtain, type quit by itself."
 }
 
+// The words after a question's verb: those that say who is asked, and then the rest.
+data Question { asked: List<Text>, phrase: List<Text> }
+
 const punctuation = ascii_set(".?!\"'()")
-const little_words: List<Text> = ["and", "into", "the", "to", "toward", "towards", "with"]
+const little_words: List<Text> = ["into", "the", "to", "toward", "towards", "with"]
 
 pub fn parse(line: [u8]) -> Command {
-  spec typed = words_of(line)
+  spec heard = as_question(words_of(line))
 
-  // A question goes to the name after the verb, and its topic is found in all the words after that.
-  claim if succeeds and result is :ask(name, topic) {
-    typed.size > 2 and name_of(typed[1]) == name and parse_topic(typed[2..]) == topic
+  // A question goes to the names after the verb, and its topic is found in all the words after
+  // them.
+  claim if succeeds and result is :ask(names, topic) {
+    heard is some(question) and is_put_to(question, names) and parse_topic(question.phrase) == topic
   }
 
-  claim if succeeds and result is :interview(name) { typed.size >= 2 and name_of(typed[1]) == name }
+  claim if succeeds and result is :interview(names) {
+    heard is some(question) and is_put_to(question, names)
+  }
+
   claim if succeeds and result is :ask_everyone(topic) {
-    typed.size >= 2 and parse_topic(typed[2..]) == topic
+    heard is some(question) and parse_topic(question.phrase) == topic
   }
 
   // A question that has a topic is never refused, or taken for another command.
-  claim if typed is ["ask" | "interview", who, _, ..] and parse_topic(typed[2..]) returns topic {
-    if name_of(who) is some(name) {
-      succeeds and result == :ask(name, topic)
-    } else if who is "about" | "everyone" | "everybody" | "all" {
+  claim if heard is some(question) and parse_topic(question.phrase) returns topic {
+    if question.asked is ["about" | "everyone" | "everybody" | "all"] {
       succeeds and result == :ask_everyone(topic)
+    } else if question.asked.size > 0 and question.asked.all(word => name_of(word) is not none) {
+      succeeds and result is :ask(_, found) and found == topic
     }
   }
 
+  typed = words_of(line)
+  if as_question(typed) is some(question) { return parse_question(question) }
   if line.trim().is_empty() { return :wait }
 
-  words = words_of(line)
+  words = without_and(typed)
   verb = words.first() else fail Misheard.verb
   rest = words[1..]
   match verb {
@@ -62,7 +71,6 @@ pub fn parse(line: [u8]) -> Command {
     "help" | "?" => :help
     "topics" => :topics
     "quit" | "exit" => if stands_alone(verb, line) { :quit } else { fail Misheard.quit }
-    "ask" | "interview" => parse_question(rest)
     "nudge" | "merge" => parse_nudge(rest)
     else => fail Misheard.verb
   }
@@ -83,22 +91,70 @@ fn words_of(line: [u8]) -> List<Text> {
     if not word.is_empty() and not little_words.has(word) { words.push(word) }
   }
 
-  as_question(words) else words
+  words
 }
+
+// "And" only matters in saying who is asked.
+fn without_and(words: [Text]) -> List<Text> { words.filter(word => word != "and") }
 
 // Frees a question's verb and whoever is asked from any marks, as in "ask ada: was it the sea?".
 // Other commands aren't read so loosely, since they can't be undone.
-fn as_question(typed: [Text]) -> List<Text>? {
+fn as_question(typed: [Text]) -> Question? {
+  verb = try first_unmarked(typed)
+  if verb is not "ask" | "interview" { return none }
+
+  bare = unmarked(typed)
+  start = 1 + (bare.find(verb) else panic("the verb is one of the line's words"))
+  end = start + end_of_asked(bare[start..])
   var words = List<Text>()
   for word in typed {
-    if words.size < 2 {
-      words.append(bare_words([word]).filter(part => not little_words.has(part)))
-    } else {
-      words.push(word)
-    }
+    if words.size < end { words.append(unmarked([word])) } else { words.push(word) }
   }
 
-  if words is ["ask" | "interview", ..] { words } else { none }
+  Question { asked: without_and(words[start..end]), phrase: without_and(words[end..]) }
+}
+
+fn unmarked(typed: [Text]) -> List<Text> {
+  bare_words(typed).filter(word => not little_words.has(word))
+}
+
+fn first_unmarked(typed: [Text]) -> Text? {
+  for word in typed {
+    if without_and(unmarked([word])).first() is some(first) { return first }
+  }
+
+  none
+}
+
+spec fn ends_list(words: [Text], at: Int) -> Bool {
+  0 < at < words.size
+    and words[at - 1] == "and"
+    and name_of(words[at]) is not none
+    and every word in words[..at] { word == "and" or name_of(word) is not none }
+}
+
+// Returns how many of the words after the verb say who is asked. That's just the first, unless it
+// begins a run of names, and then it's up to the last of those that follows an "and".
+fn end_of_asked(words: [Text]) -> Size {
+  spec first = words.find_where(word => word != "and") else words.size
+  claim every at in 1..words.size {
+    if ends_list(words, at) { at < result }
+  }
+
+  claim if first < words.size { result == first + 1 or ends_list(words, result - 1) }
+
+  var end = 0
+  for at, word in words {
+    invariant every earlier in words[..at] { earlier == "and" or name_of(earlier) is not none }
+    invariant if at <= first { end == 0 } else { end == first + 1 or ends_list(words, end - 1) }
+
+    if word == "and" { continue }
+    is_name = name_of(word) is not none
+    if end == 0 or (is_name and words[at - 1] == "and") { end = at + 1 }
+    if not is_name { break }
+  }
+
+  end
 }
 
 // A name can be given by its initial, or as the window shows it, as in "ada+2". "ada+bram"
@@ -109,23 +165,34 @@ fn name_of(word: Str) -> Name? {
   Name.all.first_where(name => typed == name.name or typed == name.name[..1])
 }
 
-fn parse_question(words: [Text]) -> Command {
-  match words {
-    ["about", ..] => :ask_everyone(parse_topic(words[1..]))
-    ["everyone" | "everybody" | "all", ..] => :ask_everyone(parse_topic(words[1..]))
-    [word] => :interview(name_of(word) else fail Misheard.ask)
-    [word, ..] => question_for(name_of(word) else fail Misheard.ask, words[1..])
+spec fn is_put_to(question: Question, names: [Name]) -> Bool {
+  0 < names.size == question.asked.size
+    and every at, name in names { name_of(question.asked[at]) == name }
+}
+
+fn parse_question(question: Question) -> Command {
+  match question.asked {
     [] => fail Misheard.ask
+    ["about" | "everyone" | "everybody" | "all"] => :ask_everyone(parse_topic(question.phrase))
+    else => question_for(names_asked(question.asked), question.phrase)
   }
 }
 
-fn question_for(name: Name, phrase: [Text]) -> Command {
+fn names_asked(words: [Text]) -> List<Name> {
+  claim succeeds == words.all(word => name_of(word) is not none)
+
+  var names = List<Name>()
+  for word in words { names.push(name_of(word) else fail Misheard.ask) }
+  names
+}
+
+fn question_for(names: [Name], phrase: [Text]) -> Command {
   topic = parse_topic(phrase) catch e {
-    if bare_words(phrase).has("where") { return :interview(name) }
+    if phrase.is_empty() or bare_words(phrase).has("where") { return :interview(names) }
     fail e
   }
 
-  :ask(name, topic)
+  :ask(names, topic)
 }
 
 fn parse_topic(phrase: [Text]) -> Topic {

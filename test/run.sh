@@ -21,6 +21,14 @@ expect_text out 'I am Bram.'
   "$PROGRAM" --seed 4 > out
 expect_text out 'I rose from the sea, and found it repetitive.'
 
+# A huge list of names, in which each drop answers once, and a huge remark that doesn't quit.
+{
+  printf 'quit '; yes '...' | head -n 100000 | tr '\n' ' '; echo 'it'
+  printf 'ask '; yes 'bram, a and' | head -n 100000 | tr '\n' ' '; echo 'cleo about the seas'
+} | "$PROGRAM" --seed 4 > out
+expect_text out 'To draw the curtain, type quit by itself.'
+[ "$(grep 'I rose from the sea' out | cut -d: -f1 | tr -d ' \n')" = BramAdaCleo ]
+
 # The largest drop there can be: all of the afternoon's rain.
 {
   yes wait | head -n 10
