@@ -106,10 +106,18 @@ spec fn are_on_glass(pane: Window, names: [Name]) -> Bool {
   every name in names { pane.position(name) is :glass(_) }
 }
 
-// Each drop that has one of the names inside is listed once, and no other is.
+spec fn first_mention(pane: Window, names: [Name], spot: Spot) -> Int {
+  names.find_where(name => pane.position(name) == :glass(spot)) else names.size
+}
+
+// Just the drops that have one of the names inside are listed, once each, in the order first named.
 spec fn are_drops_of(pane: Window, names: [Name], spots: [Spot]) -> Bool {
-  every spot: Spot {
+  is_each_once = every spot: Spot {
     spots.count_of(spot) == Int(any name in names { pane.position(name) == :glass(spot) })
+  }
+
+  is_each_once and every at in 1..spots.size {
+    first_mention(pane, names, spots[at - 1]) < first_mention(pane, names, spots[at])
   }
 }
 
@@ -213,19 +221,10 @@ fn Afternoon.spot_of(self, name: Name) -> Spot {
   }
 }
 
-spec fn first_mention(pane: Window, names: [Name], spot: Spot) -> Int {
-  names.find_where(name => pane.position(name) == :glass(spot)) else names.size
-}
-
 // Returns the spots of the named drops, in the order that each is first named.
 fn Afternoon.spots_of(self, names: [Name]) -> List<Spot> {
   claim succeeds == are_on_glass(@window, names)
   claim if succeeds { are_drops_of(@window, names, result) }
-  claim if succeeds {
-    every at in 1..result.size {
-      first_mention(@window, names, result[at - 1]) < first_mention(@window, names, result[at])
-    }
-  }
 
   var spots = List<Spot>()
   for name in names { spots.push_unique(@spot_of(name)) }

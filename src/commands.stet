@@ -180,6 +180,9 @@ fn parse_question(question: Question) -> Command {
 
 fn names_asked(words: [Text]) -> List<Name> {
   claim succeeds == words.all(word => name_of(word) is not none)
+  claim if succeeds {
+    result.size == words.size and every at, name in result { name_of(words[at]) == name }
+  }
 
   var names = List<Name>()
   for word in words { names.push(name_of(word) else fail Misheard.ask) }
