@@ -16,6 +16,12 @@
 9. A line that's refused changes nothing: no time passes, and the afternoon goes on.
 10. A drop that's asked along with others says just what it would say if it were asked alone, and
     says it once.
+11. `who` finds exactly the raindrops on the glass that fit, once each, however they have merged. It
+    moves nothing, and passes no time.
+12. `nudge them`, straight after `who`, leaves exactly those found and those it said would be brought
+    in one drop.
+13. "Them" is those that the last `who` found, less any on the sill. Only a `who` that isn't refused
+    replaces them, and no landing or merge adds anybody.
 
 ## Other rules
 - Seven raindrops are on the glass at the start. Only `wait` passes time, and each lands two more.
@@ -27,6 +33,7 @@
 - Any drops can be nudged together, however far apart. They meet at the lowest, and disturb no others.
 - A nudge that names a raindrop that isn't on the glass moves nothing. Nor does one with a word that
   isn't understood, such as "ada+bram". Spaces or commas separate its names.
+- Just one name, or "them" alone, can be nudged down, so `nudge them and ada down` is refused.
 - While it rains, a heavy drop slides two rows at each wait. A drop merges with any that it slides
   or lands on, and doesn't tell its story then unless it's asked.
 - After the last raindrop lands, each wait sends the highest drop to the sill.
@@ -48,3 +55,8 @@
   commas. It ends at the last name that follows an "and", so `ask ada and bram cleo` is about Cleo.
 - A question with no topic is refused for that, even if someone who is asked isn't on the glass. If
   the topic is overhead and someone who is asked is absent too, the reply is about the one who's asked.
+- In a part of a `who`, agreeing and disagreeing are two of a kind, so the first counts. A second name
+  is passed over, even if it's overhead, and so is "them".
+- A reversed part doesn't find the raindrop that it names either, so Ada isn't among those
+  `who never disagreed with ada`. One that has no place in common with her is.
+- Marks and endings beside `who` are let pass as they are beside `ask`, as in `who's afraid?`.
