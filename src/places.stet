@@ -4,10 +4,11 @@ import ./english
 // The parts of a life, in the order that a drop tells them.
 pub type Chapter = rising | drifting | falling | long_ago
 
-pub table Feeling | deed: Str {
-  love            | "found something to love"
-  fear            | "took fright"
-  boredom         | "got bored"
+// A deed stands alone, and a verb goes before a place.
+pub table Feeling | deed: Str                 | verb: Str {
+  love            | "found something to love" | "loved"
+  fear            | "took fright"             | "feared"
+  boredom         | "got bored"               | "got bored of"
 }
 
 // The rows run from the everyday to the strange, which settles a tie for the rarest memory.
