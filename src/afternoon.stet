@@ -1,6 +1,7 @@
 // One wet afternoon: carries out the player's commands, and narrates what happens.
 import random
 import ./commands { Command, Misheard, Topic }
+import ./descriptions { Part }
 import ./english
 import ./farewell
 import ./interview { Subject }
@@ -198,6 +199,7 @@ fn Afternoon.obey(edit self, command: Command, edit page: Page) {
     :interview(names) => @tell_stories(@spots_of(names), edit page)
     :ask(names, topic) => @ask(@spots_of(names), @subject(topic), edit page)
     :ask_everyone(topic) => @ask_everyone(@subject(topic), edit page)
+    :who(parts) => @search(parts, edit page)
     :merge(names) => @merge(names, edit page)
     :send_down(name) => @run(@spot_of(name), window.rows, edit page)
   }
@@ -305,6 +307,33 @@ fn Afternoon.speakers(self, subject: Subject) -> List<Spot> {
   }
 
   @window.wet_spots().filter(spot => interview.concerns(@window.inside(spot), subject))
+}
+
+fn Afternoon.search(self, parts: [Part], edit page: Page) {
+  for part in parts {
+    if part.experience is :compared(_, name, _) and @window.position(name) == :sky {
+      fail Absent.overhead(name)
+    }
+  }
+
+  found = @who_fits(parts)
+  page.narrate(findings(parts, found, @window.companions(found)))
+}
+
+fn Afternoon.who_fits(self, parts: [Part]) -> List<Name> {
+  rain = @window.raindrops
+  Name.all.filter(
+    name => @window.position(name) is :glass(_)
+      and parts.all(part => part.fits(rain[Int(name)], rain))
+  )
+}
+
+fn findings(parts: [Part], found: [Name], brought: [Name]) -> Text {
+  echo = parts.map(part => part.echo()).join(" and ")
+  names: Text = if found.is_empty() { "nobody" } else { voice.roll_call(found) }
+  report = "You look for those who {echo}, and find {names}."
+  if brought.is_empty() { return report }
+  "{report} A nudge would bring {voice.roll_call(brought)} too."
 }
 
 fn Afternoon.merge(edit self, names: [Name], edit page: Page) {

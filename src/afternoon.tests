@@ -548,3 +548,128 @@ test "on any afternoon, drops asked together each say what they would alone, onc
     expect afternoon == before
   }
 }
+
+test "who echoes the description, and lists those who fit it" {
+  var afternoon = Afternoon(4)
+  cases: List<(Text, Text)> = [
+    ("loved the salt?", "loved the sea, and find Bram, Cleo, Eli, Fern and Gus"),
+    ("turned a mill wheel", "turned a mill wheel, and find Ada and Cleo"),
+    ("was never afraid", "never took fright, and find Fern"),
+    (
+      "bounced off a crow but wasn't bored",
+      "bounced off a crow and never got bored, and find nobody",
+    ),
+    (
+      "loved the sea and the cloud",
+      "loved the sea and crossed the hills in a long grey cloud, and find Bram, Cleo and Fern",
+    ),
+    ("was bored by the clouds", "got bored of the cloud, and find Ada, Bram, Dot and Fern"),
+    ("agrees with ada", "agreed with Ada, and find Bram, Dot and Fern"),
+    ("disagrees with Ada?", "disagreed with Ada, and find Bram, Cleo, Eli, Fern and Gus"),
+    (
+      "agrees with bram but never disagrees with bram",
+      "agreed with Bram and never disagreed with Bram, and find Dot, Eli, Fern and Gus",
+    ),
+    (
+      "agreed with cleo about the sea",
+      "agreed with Cleo about the sea, and find Bram, Eli, Fern and Gus",
+    ),
+  ]
+
+  for (description, report) in cases {
+    expect afternoon.say("Who {description}") == "You look for those who {report}."
+  }
+}
+
+test "who finds a raindrop inside a merged drop, and says who would come with it" {
+  var afternoon = Afternoon(4)
+  _ = afternoon.say("nudge ada bram cleo")
+  expect afternoon.say("who loved the sea and never got bored")
+    == "You look for those who loved the sea and never got bored, and find Cleo. "
+      + "A nudge would bring Ada and Bram too."
+}
+
+test "a description may name a raindrop on the sill, but not one overhead" {
+  var afternoon = Afternoon(4)
+  _ = afternoon.say("nudge ada down")
+  expect afternoon.say("who disagreed with ada {each("", "or zed")} about the mill")
+    == "You look for those who disagreed with Ada about the mill, and find Cleo."
+  expect afternoon.say("who saw a comet and never agreed with zed but agrees with hob")
+    == "Zed is still somewhere overhead."
+  expect afternoon.say("who agrees with zed and pizza")
+    == "Who what? Try: who loved the sea, or: who agrees with ada"
+}
+
+// A plain model of one part of a description, whose meaning is known without parsing it.
+data Clue { typed: Text, echo: Text, fitting: List<Name> }
+
+fn Afternoon.draw_clue(self, edit rng: random.Rng) -> Clue {
+  landed = @window.raindrops.filter(raindrop => @window.position(raindrop.name) != :sky)
+  other = landed[rng.below(landed.size)]
+  place = landed[rng.below(landed.size)].memories.keys()[rng.below(4)]
+  feeling = Feeling.all[rng.below(Feeling.all.size)]
+  is_alike = rng.below(2) == 0
+  is_reversed = rng.below(2) == 0
+  compared = "{if is_alike { "agreed" } else { "disagreed" }} with {other.name.title()}"
+  kind = rng.below(5)
+  (typed, echo) = match kind {
+    0 => ("saw the {place.name}", copy place.deed)
+    1 => ("felt {feeling.name}", copy feeling.deed)
+    2 => ("felt {feeling.name} at a {place.name}", "{feeling.verb} the {place.name}")
+    3 => (compared, compared)
+    else => ("{compared} on the {place.name}", "{compared} about the {place.name}")
+  }
+
+  has_place = kind is 0 | 2 | 4
+  has_feeling = kind is 1 | 2
+  has_name = kind is 3 | 4
+  var fitting = List<Name>()
+  for raindrop in landed {
+    var memories = copy raindrop.memories
+    if has_place { memories.retain((there, _) => there == place) }
+    if has_feeling { memories.retain((_, felt) => felt == feeling) }
+    if has_name {
+      if raindrop == other { continue }
+      memories.retain(
+        (there, felt) => other.memories.get(there) is some(its) and (its == felt) == is_alike
+      )
+    }
+
+    if memories.is_empty() == is_reversed { fitting.push(raindrop.name) }
+  }
+
+  if not is_reversed { return Clue { typed, echo, fitting } }
+  Clue { typed: "hasn't {typed}", echo: "never {echo}", fitting }
+}
+
+// Types a description at random, and checks the reply against the model. Returns those that it
+// found, and those that it said a nudge would bring.
+fn Afternoon.check_search(edit self, edit rng: random.Rng) -> (List<Name>, List<Name>) {
+  before = copy @window
+  clues = List.filled_by(1 + rng.below(3), _ => @draw_clue(edit rng))
+  var found = List<Name>(), brought = List<Name>()
+  for spot in before.wet_spots() {
+    names = voice.names_of(before.inside(spot))
+    fitting = names.filter(name => clues.all(clue => clue.fitting.has(name)))
+    found.extend(fitting)
+    if not fitting.is_empty() { brought.extend(names.filter(name => not fitting.has(name))) }
+  }
+
+  found.sort_by(name => name.name)
+  brought.sort_by(name => name.name)
+  var expected = "You look for those who {clues.map(clue => clue.echo).join(" and ")}, and find "
+  expected.add(if found.is_empty() { "nobody." } else { "{voice.roll_call(found)}." })
+  if not brought.is_empty() {
+    expected.add(" A nudge would bring {voice.roll_call(brought)} too.")
+  }
+
+  divider = if rng.below(2) == 0 { " and " } else { ", but " }
+  expect @say("who {clues.map(clue => clue.typed).join(divider)}?") == expected
+  expect @window == before and not @is_over
+  (found, brought)
+}
+
+test "on any afternoon, who finds just those that a plain model does" (seed: u32) {
+  var afternoon = partly_played(seed), rng = random.new(seed)
+  for _ in 0..20 { _ = afternoon.check_search(edit rng) }
+}

@@ -1,5 +1,6 @@
 // Reads what the player typed. Case, punctuation and little words such as "the" don't matter.
 import unicode
+import ./descriptions { Experience, Part, Stance }
 import ./places { Feeling, Place }
 import ./raindrops { Name }
 
@@ -14,6 +15,7 @@ pub type Command =
   | interview(List<Name>)
   | ask(List<Name>, Topic)
   | ask_everyone(Topic)
+  | who(List<Part>)
   | merge(List<Name>)
   | send_down(Name)
 
@@ -21,6 +23,7 @@ pub table Misheard | advice: Str {
   verb             | "The rain patters on. Type help to see what you can do."
   ask              | "Ask whom? Give one name from the window, as in: ask ada, or: ask ada about the sea"
   topic            | "That means nothing to a raindrop. Type topics to see what does."
+  who              | "Who what? Try: who loved the sea, or: who agrees with ada"
   nudge            | "Nudge whom, and where? Try: nudge ada to bram, or: nudge ada down"
   wait             | "To let time pass, type wait by itself."
   quit             | "To draw the curtain, type quit by itself."
@@ -60,6 +63,7 @@ pub fn parse(line: [u8]) -> Command {
 
   typed = words_of(line)
   if as_question(typed) is some(question) { return parse_question(question) }
+  if first_unmarked(typed) == "who" { return :who(parse_description(typed)) }
   if line.trim().is_empty() { return :wait }
 
   words = without_and(typed)
@@ -226,9 +230,14 @@ fn parse_topic(phrase: [Text]) -> Topic {
 
 // Splits words at anything but a letter, so that no mark can hide a name or a topic.
 fn bare_words(phrase: [Text]) -> List<Text> {
+  whole_words(phrase).map(word => without_ending(word))
+}
+
+// These keep their endings, as in "wasn't".
+fn whole_words(phrase: [Text]) -> List<Text> {
   text = phrase.join(" ").replace("’", "'")
   parts = unicode.split_where(text, c => c != '\'' and not unicode.is_letter(c))
-  parts.map(part => without_ending(part.trim_chars("'"))).filter(word => not word.is_empty())
+  parts.map(part => copy part.trim_chars("'")).filter(word => not word.is_empty())
 }
 
 // "The sea's" names a place. "O'clock" and "I'd" stay whole, so that neither leaves an initial.
@@ -238,6 +247,52 @@ fn without_ending(word: Str) -> Text {
 }
 
 fn place_of(word: Str) -> Place? { Place.all.first_where(place => place.is_named_by(word)) }
+
+// `typed` begins with the verb, which may be stuck to what follows it, as in "who—agrees".
+fn parse_description(typed: [Text]) -> List<Part> {
+  words = whole_words(typed)
+  verb_at = words.find_where(word => without_ending(word) == "who")
+    else panic("the verb is one of the line's words")
+  parts = words[verb_at + 1..].split_where(word => without_ending(word) is "and" | "but")
+  parts.map(part => parse_part(part))
+}
+
+fn parse_part(words: [Text]) -> Part {
+  var stance: Stance? = none, name: Name? = none, feeling: Feeling? = none, place: Place? = none
+  var is_reversed = false
+  for whole in words {
+    word = without_ending(whole)
+    stance = stance else stance_of(word)
+    name = name else Name.from_name(word)
+    feeling = feeling else described_feeling(word)
+    place = place else place_of(word)
+    if word is "not" | "never" or whole.ends_with("n't") { is_reversed = true }
+  }
+
+  experience: Experience = match (stance, name, feeling, place) {
+    (none, none, none, some(there)) => :place(there)
+    (none, none, some(felt), none) => :feeling(felt)
+    (none, none, some(felt), some(there)) => :feeling_at(felt, there)
+    (some(side), some(other), none, _) => :compared(side, other, place)
+    else => fail Misheard.who
+  }
+
+  Part { experience, is_reversed }
+}
+
+table stance_of(word: Str) -> Stance? {
+  "agree" or "agrees" or "agreed"          => :agreed
+  "disagree" or "disagrees" or "disagreed" => :disagreed
+  else                                     => none
+}
+
+// Only a description takes these other forms. A question needs the feeling's own name.
+table described_feeling(word: Str) -> Feeling? {
+  "love" or "loves" or "loved" => :love
+  "fear" or "fears" or "feared" or "afraid" or "fright" => :fear
+  "boredom" or "bored"         => :boredom
+  else                         => none
+}
 
 fn parse_nudge(words: [Text]) -> Command {
   if words is [word, "down" | "sill"] | [word, "down", "sill"] {

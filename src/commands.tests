@@ -275,3 +275,79 @@ test "marks beside quit or wait are let pass, and anything more is refused" {
     expect parse("{verb}{more}") fails :wait
   }
 }
+
+fn who(experience: Experience, is_reversed: Bool = false) -> Command {
+  :who([Part { experience, is_reversed }])
+}
+
+expect parse("who {each("felt love", "loves", "loved")}") == who(:feeling(:love))
+
+expect parse("who {each("fear", "fears", "feared", "is afraid", "took fright")}")
+  == who(:feeling(:fear))
+
+expect parse("who {each("knows boredom", "got bored")}") == who(:feeling(:boredom))
+expect parse("ask ada {each("loves", "fears", "feared", "afraid", "fright", "bored")}") fails :topic
+expect parse("who agree{each("", "s", "d")} with Ada's drop") == who(:compared(:agreed, :ada, none))
+
+expect parse("who on frogs disagree{each("", "s", "d")} with (Fern+2)")
+  == who(:compared(:disagreed, :fern, :marsh))
+
+// Of two of a kind the first counts.
+expect parse("who feared or loved the frogs or the sea") == who(:feeling_at(:fear, :marsh))
+expect parse("who disagrees or agrees with bram or ada") == who(:compared(:disagreed, :bram, none))
+
+// An initial is just another word.
+expect parse("who saw a crow") == who(:place(:crow))
+expect parse("who agrees with a drop like bram") == who(:compared(:agreed, :bram, none))
+
+expect parse(each("Who's afraid?", "and who is afraid", "“who” is afraid")) == who(:feeling(:fear))
+expect parse(each("whoever loved the sea", "so who loved the sea")) fails :verb
+
+test "a negative reverses its own part, once" {
+  negative = each("not", "Never", "wasn't", "ISN’T", "(didn't)", "n't", "not never", "ain't never")
+  reversed = Part { experience: :feeling(:fear), is_reversed: true }
+  sea = Part { experience: :place(:sea) }
+  expect parse("who {negative} afraid but at sea") == :who([reversed, sea])
+  expect parse("who was at sea and afraid {negative}") == :who([sea, reversed])
+}
+
+expect parse("who {each("wasnt", "knot", "nevertheless", "no")} afraid") == who(:feeling(:fear))
+
+test "a part that isn't one of the five kinds refuses the line" {
+  part = each(
+    "",
+    "the",
+    "never",
+    "likes pizza",
+    "is ada",
+    "loves ada",
+    "met ada at sea",
+    "loved the sea like ada",
+    "agrees",
+    "agrees with a",
+    "agrees about the sea",
+    "agrees about fear",
+    "agrees with ada about fear",
+    "disagrees with ada about fear of the sea",
+  )
+  expect parse("who {part}") fails :who
+  expect parse("who loved the sea and {part}") fails :who
+  expect parse("who {part} but loved the sea") fails :who
+}
+
+test "a mark in any gap of a description is as good as a space" {
+  words: List<Text> = ["who", "didn't", "love", "the", "sea", "but", "agrees", "with", "Ada"]
+  plain = parse(words.join(" "))
+  for mark in marks.chars {
+    for at in 0..=words.size {
+      for gap in ["{mark}", "{mark} ", " {mark}", " {mark} "] {
+        expect parse("{words[..at].join(" ")}{gap}{words[at..].join(" ")}") == plain
+      }
+    }
+  }
+}
+
+test "any text after who is a description, or is refused as one" (drawn: Text) {
+  command = parse("who {drawn}") catch :who { return }
+  expect command is :who(parts) and parts.size > 0
+}

@@ -68,6 +68,15 @@ pub fn Window.wet_spots(self) -> List<Spot> {
   spots.sorted_by(spot => (spot.row, spot.column))
 }
 
+// Returns the other raindrops that share a drop with any of these, in alphabetical order.
+pub fn Window.companions(self, names: [Name]) -> List<Name> {
+  Name.all.filter(
+    other => not names.has(other)
+      and @position(other) is :glass(_)
+      and names.any(name => @position(name) == @position(other))
+  )
+}
+
 pub fn Window.still_overhead(self) -> List<Name> {
   Name.all.filter(name => @position(name) == :sky)
 }
