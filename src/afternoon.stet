@@ -1,6 +1,6 @@
 // One wet afternoon: carries out the player's commands, and narrates what happens.
 import random
-import ./commands { Command, Misheard, Topic }
+import ./commands { Command, Misheard, Party, Topic }
 import ./descriptions { Part }
 import ./english
 import ./farewell
@@ -43,14 +43,15 @@ pub type Afternoon {
   seed: u32,
   pub readonly window: Window,
   landing_spots: List<Spot>,  // where each raindrop will land, in the order of their names
+  found: List<Name> = [],     // by the last `who`, including any that have reached the sill since
   pub readonly is_over: Bool = false,
 }
   // There's one raindrop for each name, and the name finds it.
   claim @window.raindrops.size == Name.all.size
   claim every at, raindrop in @window.raindrops { Int(raindrop.name) == at }
 
-// The player named a raindrop that isn't on the glass.
-type Absent = overhead(Name) | departed(Name)
+// The player named a raindrop that isn't on the glass, or said "them" of nobody.
+type Absent = overhead(Name) | departed(Name) | them
 
 // All that's left to chance is settled here, so that nothing the player does can change a life.
 pub fn Afternoon.new(seed: u32) -> Afternoon {
@@ -97,6 +98,7 @@ pub fn Afternoon.respond(edit self, line: [u8]) -> Page {
       Absent(:overhead(name)) => page.narrate("{name.title()} is still somewhere overhead.")
       Absent(:departed(name)) =>
         page.narrate("{name.title()} is on the sill, and has said goodbye.")
+      Absent(:them) => page.narrate("Them? Find somebody first, as in: who loved the sea")
     }
   }
 
@@ -105,6 +107,19 @@ pub fn Afternoon.respond(edit self, line: [u8]) -> Page {
 
 spec fn are_on_glass(pane: Window, names: [Name]) -> Bool {
   every name in names { pane.position(name) is :glass(_) }
+}
+
+spec fn Afternoon.meant_by(self, parties: [Party]) -> [Name] {
+  parties.flat_map(party => @stands_for(party))
+}
+
+spec fn Afternoon.are_present(self, parties: [Party]) -> Bool {
+  every party in parties {
+    match party {
+      :name(name) => @window.position(name) is :glass(_)
+      :them => @them().size > 0
+    }
+  }
 }
 
 spec fn first_mention(pane: Window, names: [Name], spot: Spot) -> Int {
@@ -139,32 +154,33 @@ fn Afternoon.obey(edit self, command: Command, edit page: Page) {
 
   // A question is put once to the drops that were named, about the topic that was found. It's
   // refused only if one of them isn't on the glass, or if it's about a raindrop that hasn't landed.
-  claim if command is :ask(names, topic) {
-    succeeds == (are_on_glass(pane, names) and not is_overhead(pane, topic))
+  claim if command is :ask(parties, topic) {
+    succeeds == ((old self).are_present(parties) and not is_overhead(pane, topic))
       and Afternoon.ask.calls.size == Int(succeeds)
   }
 
   claim before Afternoon.ask(asker, spots, subject, _) {
-    command is :ask(names, topic)
+    command is :ask(parties, topic)
       and identical(asker.window, pane)
-      and are_drops_of(pane, names, spots)
+      and are_drops_of(pane, (old self).meant_by(parties), spots)
       and is_about(pane, topic, subject)
   }
 
   // So is a request for life stories.
-  claim if command is :interview(names) {
-    succeeds == are_on_glass(pane, names) and Afternoon.tell_stories.calls.size == Int(succeeds)
+  claim if command is :interview(parties) {
+    succeeds == (old self).are_present(parties)
+      and Afternoon.tell_stories.calls.size == Int(succeeds)
   }
 
   claim before Afternoon.tell_stories(asker, spots, _) {
-    command is :interview(names)
+    command is :interview(parties)
       and identical(asker.window, pane)
-      and are_drops_of(pane, names, spots)
+      and are_drops_of(pane, (old self).meant_by(parties), spots)
   }
 
   // Nobody else speaks at either, and at a refusal nobody does.
-  claim if succeeds and command is :ask(names, _) | :interview(names) and names.size > 0 {
-    Page.quote.calls.size == (old self).spots_of(names).size
+  claim if succeeds and command is :ask(parties, _) | :interview(parties) and parties.size > 0 {
+    Page.quote.calls.size == (old self).drops_of(parties).size
   }
 
   claim if fails { Page.quote never called }
@@ -196,12 +212,12 @@ fn Afternoon.obey(edit self, command: Command, edit page: Page) {
       page.narrate("You draw the curtain. Behind it, very quietly, the talk goes on.")
       @is_over = true
     }
-    :interview(names) => @tell_stories(@spots_of(names), edit page)
-    :ask(names, topic) => @ask(@spots_of(names), @subject(topic), edit page)
+    :interview(parties) => @tell_stories(@drops_of(parties), edit page)
+    :ask(parties, topic) => @ask(@drops_of(parties), @subject(topic), edit page)
     :ask_everyone(topic) => @ask_everyone(@subject(topic), edit page)
     :who(parts) => @search(parts, edit page)
-    :merge(names) => @merge(names, edit page)
-    :send_down(name) => @run(@spot_of(name), window.rows, edit page)
+    :merge(parties) => @merge(@drops_of(parties), edit page)
+    :send_down(party) => @send_down(@drops_of([party]), edit page)
   }
 
   if @window.is_clear() {
@@ -232,6 +248,28 @@ fn Afternoon.spots_of(self, names: [Name]) -> List<Spot> {
   for name in names { spots.push_unique(@spot_of(name)) }
   spots
 }
+
+// Everyone is looked up before anything is done, so that a mistake in the last name moves nothing.
+fn Afternoon.drops_of(self, parties: [Party]) -> List<Spot> {
+  // The refusal is about the first who is missing, whether that's a name or "them".
+  for party in parties {
+    match party {
+      :name(name) => _ = @spot_of(name)
+      :them => if @them().is_empty() { fail Absent.them }
+    }
+  }
+
+  @spots_of(parties.flat_map(party => @stands_for(party)))
+}
+
+fn Afternoon.stands_for(self, party: Party) -> List<Name> {
+  match party {
+    :name(name) => [name]
+    :them => @them()
+  }
+}
+
+fn Afternoon.them(self) -> List<Name> { @found.filter(name => @window.position(name) is :glass(_)) }
 
 fn list_topics(edit page: Page) {
   page.narrate("Places: {Place.all.map(place => place.name).join(", ")}.")
@@ -309,15 +347,15 @@ fn Afternoon.speakers(self, subject: Subject) -> List<Spot> {
   @window.wet_spots().filter(spot => interview.concerns(@window.inside(spot), subject))
 }
 
-fn Afternoon.search(self, parts: [Part], edit page: Page) {
+fn Afternoon.search(edit self, parts: [Part], edit page: Page) {
   for part in parts {
     if part.experience is :compared(_, name, _) and @window.position(name) == :sky {
       fail Absent.overhead(name)
     }
   }
 
-  found = @who_fits(parts)
-  page.narrate(findings(parts, found, @window.companions(found)))
+  @found = @who_fits(parts)
+  page.narrate(findings(parts, @found, @window.companions(@found)))
 }
 
 fn Afternoon.who_fits(self, parts: [Part]) -> List<Name> {
@@ -336,9 +374,7 @@ fn findings(parts: [Part], found: [Name], brought: [Name]) -> Text {
   "{report} A nudge would bring {voice.roll_call(brought)} too."
 }
 
-fn Afternoon.merge(edit self, names: [Name], edit page: Page) {
-  // Every name is looked up first, so that a mistake in the last one moves nothing.
-  spots = @spots_of(names)
+fn Afternoon.merge(edit self, spots: [Spot], edit page: Page) {
   if spots.size < 2 {
     return page.narrate("That is one drop already. It wobbles politely.")
   }
@@ -348,6 +384,13 @@ fn Afternoon.merge(edit self, names: [Name], edit page: Page) {
   for spot in spots[1..] { meeting = @window.merge(meeting, spot) }
   page.narrate("{parties} tremble, touch, and are one drop. It clears its throat.")
   page.quote(voice.autobiography(@window.inside(meeting)))
+}
+
+// The lowest goes first, so that no drop is swept away before its turn.
+fn Afternoon.send_down(edit self, spots: [Spot], edit page: Page) {
+  for spot in spots.sorted_by(start => (-start.row, start.column)) {
+    @run(spot, window.rows, edit page)
+  }
 }
 
 fn Afternoon.wait(edit self, edit page: Page) {

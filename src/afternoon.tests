@@ -673,3 +673,90 @@ test "on any afternoon, who finds just those that a plain model does" (seed: u32
   var afternoon = partly_played(seed), rng = random.new(seed)
   for _ in 0..20 { _ = afternoon.check_search(edit rng) }
 }
+
+const no_them = "Them? Find somebody first, as in: who loved the sea"
+
+test "nudge them joins the drops of those who were found, and one drop only wobbles" {
+  var afternoon = Afternoon(4)
+  for line in ["nudge ada bram cleo", "who loved the sea and never got bored"] {
+    _ = afternoon.say(line)
+  }
+
+  expect afternoon.say("nudge them") == "That is one drop already. It wobbles politely."
+  expect afternoon.say("who got bored of the cloud")
+    == "You look for those who got bored of the cloud, and find Ada, Bram, Dot and Fern. "
+      + "A nudge would bring Cleo too."
+  expect afternoon.say("nudge them").starts_with(
+    "Ada's drop of three, Dot and Fern tremble, touch, and are one drop. It clears its throat. "
+      + "We are Ada, Bram, Cleo, Dot and Fern."
+  )
+}
+
+test "them is asked and nudged as its names would be" {
+  var afternoon = Afternoon(4)
+  _ = afternoon.say("who feared the crow")
+  expect afternoon.say("ask them about the crow")
+    == "I bounced off a crow, and expected to be swallowed."
+  _ = afternoon.say("who remembers the storm")
+  expect afternoon.say("ask dot and them about the sea")
+    == "Dot: I never rose from the sea. "
+      + "Eli: I rose from the sea, and loved the salt. "
+      + "Gus: I rose from the sea, and loved the salt."
+  expect afternoon.say("nudge them to ada").starts_with("Eli, Gus and Ada tremble")
+  expect afternoon.say("ask them about the storm")
+    == "Most of us rode inside a storm: Gus hid from the thunder, but Eli slept through it."
+}
+
+test "only a who that isn't refused replaces them, even if it finds nobody" {
+  var afternoon = Afternoon(4)
+  expect afternoon.say("nudge them") == no_them
+  _ = afternoon.say("who remembers the mill")
+  for line in ["who", "who is ada", "who loved the sea and pizza"] {
+    expect afternoon.say(line) == Misheard.who.advice
+  }
+
+  expect afternoon.say("who agrees with zed") == "Zed is still somewhere overhead."
+  expect afternoon.say("ask them about the mill")
+    == "Ada: I once turned a mill wheel, and dared not look down. "
+      + "Cleo: I once turned a mill wheel, and took pride in the bread."
+  expect afternoon.say("ask dot about them") == Misheard.topic.advice
+  expect afternoon.say("who has been on a comet")
+    == "You look for those who came to Earth on a comet, and find nobody."
+  expect afternoon.say("ask them") == no_them
+}
+
+test "them loses those who reach the sill, and gains nobody who lands" {
+  var afternoon = Afternoon(4)
+  for line in ["who bounced off a crow", "wait", "wait", "nudge dot down"] {
+    _ = afternoon.say(line)
+  }
+
+  expect afternoon.say("ask them about the crow")
+    == "Fern: I bounced off a crow, and had met better birds. "
+      + "Gus: I bounced off a crow, and expected to be swallowed."
+  expect afternoon.say("who bounced off a crow").ends_with("and find Fern, Gus, Jude and Kit.")
+}
+
+test "nudge them down sends each drop in turn, and then them is nobody" {
+  var afternoon = Afternoon(4), by_hand = Afternoon(4)
+  _ = afternoon.say("who bounced off a crow")
+  expected = ["dot", "fern", "gus"].map(name => by_hand.say("nudge {name} down"))
+  expect afternoon.say("nudge them down") == expected.join(" ")
+  expect afternoon.say("nudge them down") == no_them
+  expect afternoon.window == by_hand.window
+}
+
+test "a them of nobody takes an absent name's turn among refusals" {
+  var afternoon = Afternoon(4)
+  for line in ["ask them and zed", "ask ada and them", "ask them about zed", "nudge a b them zed"] {
+    expect afternoon.say(line) == no_them
+  }
+
+  for line in ["ask zed and them", "nudge zed to them"] {
+    expect afternoon.say(line) == "Zed is still somewhere overhead."
+  }
+
+  expect afternoon.say("ask them about pizza") == Misheard.topic.advice
+  expect afternoon.say("nudge them to pizza") == Misheard.nudge.advice
+  expect afternoon == Afternoon(4)
+}

@@ -6,18 +6,21 @@ import ./raindrops { Name }
 
 pub type Topic = place(Place) | feeling(Feeling) | name(Name)
 
+// Whoever is asked or nudged. Only the afternoon knows who "them" is.
+pub type Party = name(Name) | them
+
 pub type Command =
   | look
   | wait
   | help
   | topics
   | quit
-  | interview(List<Name>)
-  | ask(List<Name>, Topic)
+  | interview(List<Party>)
+  | ask(List<Party>, Topic)
   | ask_everyone(Topic)
   | who(List<Part>)
-  | merge(List<Name>)
-  | send_down(Name)
+  | merge(List<Party>)
+  | send_down(Party)
 
 pub table Misheard | advice: Str {
   verb             | "The rain patters on. Type help to see what you can do."
@@ -40,12 +43,14 @@ pub fn parse(line: [u8]) -> Command {
 
   // A question goes to the names after the verb, and its topic is found in all the words after
   // them.
-  claim if succeeds and result is :ask(names, topic) {
-    heard is some(question) and is_put_to(question, names) and parse_topic(question.phrase) == topic
+  claim if succeeds and result is :ask(parties, topic) {
+    heard is some(question)
+      and is_put_to(question, parties)
+      and parse_topic(question.phrase) == topic
   }
 
-  claim if succeeds and result is :interview(names) {
-    heard is some(question) and is_put_to(question, names)
+  claim if succeeds and result is :interview(parties) {
+    heard is some(question) and is_put_to(question, parties)
   }
 
   claim if succeeds and result is :ask_everyone(topic) {
@@ -56,7 +61,7 @@ pub fn parse(line: [u8]) -> Command {
   claim if heard is some(question) and parse_topic(question.phrase) returns topic {
     if question.asked is ["about" | "everyone" | "everybody" | "all"] {
       succeeds and result == :ask_everyone(topic)
-    } else if question.asked.size > 0 and question.asked.all(word => name_of(word) is not none) {
+    } else if question.asked.size > 0 and question.asked.all(word => party_of(word) is not none) {
       succeeds and result is :ask(_, found) and found == topic
     }
   }
@@ -133,8 +138,8 @@ fn first_unmarked(typed: [Text]) -> Text? {
 spec fn ends_list(words: [Text], at: Int) -> Bool {
   0 < at < words.size
     and words[at - 1] == "and"
-    and name_of(words[at]) is not none
-    and every word in words[..at] { word == "and" or name_of(word) is not none }
+    and party_of(words[at]) is not none
+    and every word in words[..at] { word == "and" or party_of(word) is not none }
 }
 
 // Returns how many of the words after the verb say who is asked. That's just the first, unless it
@@ -149,13 +154,13 @@ fn end_of_asked(words: [Text]) -> Size {
 
   var end = 0
   for at, word in words {
-    invariant every earlier in words[..at] { earlier == "and" or name_of(earlier) is not none }
+    invariant every earlier in words[..at] { earlier == "and" or party_of(earlier) is not none }
     invariant if at <= first { end == 0 } else { end == first + 1 or ends_list(words, end - 1) }
 
     if word == "and" { continue }
-    is_name = name_of(word) is not none
-    if end == 0 or (is_name and words[at - 1] == "and") { end = at + 1 }
-    if not is_name { break }
+    is_party = party_of(word) is not none
+    if end == 0 or (is_party and words[at - 1] == "and") { end = at + 1 }
+    if not is_party { break }
   }
 
   end
@@ -169,37 +174,41 @@ fn name_of(word: Str) -> Name? {
   Name.all.first_where(name => typed == name.name or typed == name.name[..1])
 }
 
-spec fn is_put_to(question: Question, names: [Name]) -> Bool {
-  0 < names.size == question.asked.size
-    and every at, name in names { name_of(question.asked[at]) == name }
+fn party_of(word: Str) -> Party? {
+  if word == "them" { :them } else { :name(try name_of(word)) }
+}
+
+spec fn is_put_to(question: Question, parties: [Party]) -> Bool {
+  0 < parties.size == question.asked.size
+    and every at, party in parties { party_of(question.asked[at]) == party }
 }
 
 fn parse_question(question: Question) -> Command {
   match question.asked {
     [] => fail Misheard.ask
     ["about" | "everyone" | "everybody" | "all"] => :ask_everyone(parse_topic(question.phrase))
-    else => question_for(names_asked(question.asked), question.phrase)
+    else => question_for(parties_asked(question.asked), question.phrase)
   }
 }
 
-fn names_asked(words: [Text]) -> List<Name> {
-  claim succeeds == words.all(word => name_of(word) is not none)
+fn parties_asked(words: [Text]) -> List<Party> {
+  claim succeeds == words.all(word => party_of(word) is not none)
   claim if succeeds {
-    result.size == words.size and every at, name in result { name_of(words[at]) == name }
+    result.size == words.size and every at, party in result { party_of(words[at]) == party }
   }
 
-  var names = List<Name>()
-  for word in words { names.push(name_of(word) else fail Misheard.ask) }
-  names
+  var parties = List<Party>()
+  for word in words { parties.push(party_of(word) else fail Misheard.ask) }
+  parties
 }
 
-fn question_for(names: [Name], phrase: [Text]) -> Command {
+fn question_for(parties: [Party], phrase: [Text]) -> Command {
   topic = parse_topic(phrase) catch e {
-    if phrase.is_empty() or bare_words(phrase).has("where") { return :interview(names) }
+    if phrase.is_empty() or bare_words(phrase).has("where") { return :interview(parties) }
     fail e
   }
 
-  :ask(names, topic)
+  :ask(parties, topic)
 }
 
 fn parse_topic(phrase: [Text]) -> Topic {
@@ -296,10 +305,12 @@ table described_feeling(word: Str) -> Feeling? {
 
 fn parse_nudge(words: [Text]) -> Command {
   if words is [word, "down" | "sill"] | [word, "down", "sill"] {
-    return :send_down(name_of(word) else fail Misheard.nudge)
+    return :send_down(party_of(word) else fail Misheard.nudge)
   }
 
-  names = words.filter_map(word => name_of(word))
-  if names.size < 2 or names.size < words.size { fail Misheard.nudge }
-  :merge(names)
+  if words is ["them"] { return :merge([:them]) }
+
+  parties = words.filter_map(word => party_of(word))
+  if parties.size < 2 or parties.size < words.size { fail Misheard.nudge }
+  :merge(parties)
 }

@@ -3,38 +3,42 @@ import ./samples { story_words }
 expect parse("look") == :look
 expect parse(each("wait", "", " ")) == :wait
 expect parse(" ? ") == :help
-expect parse("Ask Ada.") == :interview([:ada])
-expect parse("ask (Bram+2)") == :interview([:bram])
-expect parse("nudge a b") == :merge([:ada, :bram])
-expect parse("nudge Ada,Zed and Cleo into Bram!") == :merge([:ada, :zed, :cleo, :bram])
-expect parse("nudge ada {each("down", "to the sill", "down to the sill")}") == :send_down(:ada)
+expect parse("Ask Ada.") == :interview([:name(:ada)])
+expect parse("ask (Bram+2)") == :interview([:name(:bram)])
+expect parse("nudge a b") == :merge([:name(:ada), :name(:bram)])
+
+expect parse("nudge Ada,Zed and Cleo into Bram!")
+  == :merge([:name(:ada), :name(:zed), :name(:cleo), :name(:bram)])
+
+expect parse("nudge ada {each("down", "to the sill", "down to the sill")}")
+  == :send_down(:name(:ada))
 
 expect parse("ask ada about {each("a whale", "the Whale?", "that whale you met")}")
-  == :ask([:ada], :place(:whale))
+  == :ask([:name(:ada)], :place(:whale))
 
-expect parse("ask ada about the salt") == :ask([:ada], :place(:sea))
-expect parse("ask a fear") == :ask([:ada], :feeling(:fear))
-expect parse("ask a about b") == :ask([:ada], :name(:bram))
+expect parse("ask ada about the salt") == :ask([:name(:ada)], :place(:sea))
+expect parse("ask a fear") == :ask([:name(:ada)], :feeling(:fear))
+expect parse("ask a about b") == :ask([:name(:ada)], :name(:bram))
 expect parse("ask {each("", "everyone")} about tea") == :ask_everyone(:place(:tea))
 
 test "every raindrop answers to its name, its initial and its label on the window" {
   name = each(Name.all)
   for word in [name.title(), copy name.name[..1], "({name.title()}+2)"] {
-    expect parse("ask {word}") == :interview([name])
-    expect parse("interview {word} about tea") == :ask([name], :place(:tea))
+    expect parse("ask {word}") == :interview([:name(name)])
+    expect parse("interview {word} about tea") == :ask([:name(name)], :place(:tea))
   }
 }
 
 test "every place can be asked about by its name" {
   place = each(Place.all)
-  expect parse("ask ada about the {place.name}") == :ask([:ada], :place(place))
+  expect parse("ask ada about the {place.name}") == :ask([:name(:ada)], :place(place))
 }
 
 test "feelings and raindrops have no plurals, and ferns are the dinosaur's" {
   word = each(Feeling.all.map(feeling => feeling.name) + Name.all.map(name => name.name))
   plural = "{word}{each("s", "es")}"
   if plural == "ferns" {
-    expect parse("ask ada about {plural}") == :ask([:ada], :place(:dinosaur))
+    expect parse("ask ada about {plural}") == :ask([:name(:ada)], :place(:dinosaur))
   } else {
     expect parse("ask ada about {plural}") fails :topic
   }
@@ -45,7 +49,7 @@ test "a word from a story asks about its place if it names it, and otherwise abo
     for word in story_words(place) {
       command = parse("ask ada about that {word}") catch :topic { Command.help }
       expect (command is :ask(_, :place(_))) == place.is_named_by(word)
-      expect (command == :ask([:ada], :place(place))) == place.is_named_by(word)
+      expect (command == :ask([:name(:ada)], :place(place))) == place.is_named_by(word)
     }
   }
 }
@@ -56,46 +60,48 @@ test "an everyday word names no place, even if only one story has it" {
 }
 
 expect parse("ask everyone where have you been") fails :topic
-expect parse("ask ada when have you felt fear") == :ask([:ada], :feeling(:fear))
+expect parse("ask ada when have you felt fear") == :ask([:name(:ada)], :feeling(:fear))
 
 // A place comes before a raindrop, and a raindrop before a feeling.
-expect parse("ask ada did you love the sea?") == :ask([:ada], :place(:sea))
-expect parse("ask cleo what did you fear about the church") == :ask([:cleo], :place(:clock))
-expect parse("ask ada did bram love the salt") == :ask([:ada], :place(:sea))
+expect parse("ask ada did you love the sea?") == :ask([:name(:ada)], :place(:sea))
+expect parse("ask cleo what did you fear about the church") == :ask([:name(:cleo)], :place(:clock))
+expect parse("ask ada did bram love the salt") == :ask([:name(:ada)], :place(:sea))
 expect parse("ask everyone did you love the mill") == :ask_everyone(:place(:mill))
-expect parse("ask ada do you love eli") == :ask([:ada], :name(:eli))
+expect parse("ask ada do you love eli") == :ask([:name(:ada)], :name(:eli))
 
 // Of two places the first counts, however each is named.
-expect parse("ask ada about the frogs and the sea") == :ask([:ada], :place(:marsh))
+expect parse("ask ada about the frogs and the sea") == :ask([:name(:ada)], :place(:marsh))
 
 // "Where" asks for a life story, unless there's a topic.
 expect parse("ask ada {each("where have you been?", "where she came from", "where")}")
-  == :interview([:ada])
+  == :interview([:name(:ada)])
 
-expect parse("ask ada where was the queue") == :ask([:ada], :place(:cloud))
-expect parse("ask ada where is b") == :interview([:ada])
+expect parse("ask ada where was the queue") == :ask([:name(:ada)], :place(:cloud))
+expect parse("ask ada where is b") == :interview([:name(:ada)])
 expect parse("ask ada about somewhere") fails :topic
 
-expect parse("ask ada did you love the sea; or not") == :ask([:ada], :place(:sea))
-expect parse("ask ada about the whale's view") == :ask([:ada], :place(:whale))
-expect parse("ask ada do you love (Bram+2)") == :ask([:ada], :name(:bram))
+expect parse("ask ada did you love the sea; or not") == :ask([:name(:ada)], :place(:sea))
+expect parse("ask ada about the whale's view") == :ask([:name(:ada)], :place(:whale))
+expect parse("ask ada do you love (Bram+2)") == :ask([:name(:ada)], :name(:bram))
 
 // Names straight after the verb are all asked, as far as the last that follows an "and".
 expect parse("ask {each("ada, bram and cleo", "a and b and c", "ada bram and cleo:", "a+b and c")}")
-  == :interview([:ada, :bram, :cleo])
+  == :interview([:name(:ada), :name(:bram), :name(:cleo)])
 
-expect parse("interview a and b, c and d where") == :interview([:ada, :bram, :cleo, :dot])
+expect parse("interview a and b, c and d where")
+  == :interview([:name(:ada), :name(:bram), :name(:cleo), :name(:dot)])
 
 expect parse("ask ada and bram {each("cleo", "c", "about c", "about cleo and dot")}")
-  == :ask([:ada, :bram], :name(:cleo))
+  == :ask([:name(:ada), :name(:bram)], :name(:cleo))
 
-expect parse("ask bram and cleo a question about tea") == :ask([:bram, :cleo], :place(:tea))
+expect parse("ask bram and cleo a question about tea")
+  == :ask([:name(:bram), :name(:cleo)], :place(:tea))
 
 expect parse("ask ada and {each("the", "I'd like", "everyone about")} tea")
-  == :ask([:ada], :place(:tea))
+  == :ask([:name(:ada)], :place(:tea))
 
-expect parse(each("ask ada and", "and ask ada", "ask and ada")) == :interview([:ada])
-expect parse(each("ask ada bram and", "ask and ada bram")) == :ask([:ada], :name(:bram))
+expect parse(each("ask ada and", "and ask ada", "ask and ada")) == :interview([:name(:ada)])
+expect parse(each("ask ada bram and", "ask and ada bram")) == :ask([:name(:ada)], :name(:bram))
 expect parse("ask {each("about", "everyone and")} ada and bram") == :ask_everyone(:name(:ada))
 expect parse("ask adam and bram") fails :ask
 
@@ -126,7 +132,7 @@ test "a mark in any gap of a question is as good as a space" {
 
 test "whoever is asked may have an ending, but the start of a contraction is no initial" {
   mark = each("'", "’")
-  expect parse("ask Ada{mark}s drop about tea") == :ask([:ada], :place(:tea))
+  expect parse("ask Ada{mark}s drop about tea") == :ask([:name(:ada)], :place(:tea))
   expect parse("ask everyone{mark}s opinion of tea") == :ask_everyone(:place(:tea))
   expect parse("ask I{mark}d like to hear about tea") fails :ask
   expect parse("ask {each("ada about ", "ada:")}o{mark}clock") fails :topic
@@ -134,15 +140,15 @@ test "whoever is asked may have an ending, but the start of a contraction is no 
 
 test "an apostrophe may quote a word or end it, but what follows one names nothing" {
   mark = each("'", "’")
-  expect parse("ask ada about the sea{mark}s mood") == :ask([:ada], :place(:sea))
-  expect parse("ask ada about {mark}tea{mark};") == :ask([:ada], :place(:tea))
-  expect parse("ask ada where{mark}d you go") == :interview([:ada])
+  expect parse("ask ada about the sea{mark}s mood") == :ask([:name(:ada)], :place(:sea))
+  expect parse("ask ada about {mark}tea{mark};") == :ask([:name(:ada)], :place(:tea))
+  expect parse("ask ada where{mark}d you go") == :interview([:name(:ada)])
   expect parse("ask ada about {each("five o{mark}clock", "what we{mark}ll do")}") fails :topic
 }
 
 expect parse("ask ada about {each("the season", "a teaé", "steam", "b;")}") fails :topic
-expect parse("ask ada about b+2") == :ask([:ada], :name(:bram))
-expect parse("ask ada about i+bram") == :ask([:ada], :name(:bram))
+expect parse("ask ada about b+2") == :ask([:name(:ada)], :name(:bram))
+expect parse("ask ada about i+bram") == :ask([:name(:ada)], :name(:bram))
 
 // A word of a question, whose meaning is known without parsing it.
 type Word =
@@ -193,12 +199,12 @@ table rank(topic: Topic) -> Int {
 test "a question is about its first place, else raindrop, else feeling" (words: List<Word>) {
   question = "about {words.map(word => word.text()).join(" ")}?"
   if words.filter_map(word => word.topic()).sorted_by(rank).first() is some(topic) {
-    expect parse("ask ada {question}") == :ask([:ada], topic)
+    expect parse("ask ada {question}") == :ask([:name(:ada)], topic)
     expect parse("ask everyone {question}") == :ask_everyone(topic)
   } else {
     expect parse("ask everyone {question}") fails :topic
     if words.has(:asks_where) {
-      expect parse("ask ada {question}") == :interview([:ada])
+      expect parse("ask ada {question}") == :interview([:name(:ada)])
     } else {
       expect parse("ask ada {question}") fails :topic
     }
@@ -233,7 +239,7 @@ test "a nudge takes everyone that it names, or is refused" (
   others: List<(Name, Spelling)>,
 ) {
   named = [first, second] + others
-  names = named.map(((name, _)) => name)
+  names = named.map(((name, _)) => Party.name(name))
   words = named.map(((name, spelling)) => spelling.of(name))
   expect parse("nudge {words.join(" ")}") == :merge(names)
   for mark in "{marks}'’".chars {
@@ -351,3 +357,20 @@ test "any text after who is a description, or is refused as one" (drawn: Text) {
   command = parse("who {drawn}") catch :who { return }
   expect command is :who(parts) and parts.size > 0
 }
+
+// "Them" goes wherever a name is asked or nudged, but is never a topic.
+expect parse("ask {each("them", "Them?", "them: where to?")}") == :interview([:them])
+expect parse("ask dot and them") == :interview([:name(:dot), :them])
+expect parse("ask a, them and b c") == :ask([:name(:ada), :them, :name(:bram)], :name(:cleo))
+expect parse("ask them dot") == :ask([:them], :name(:dot))
+expect parse("ask dot do you love them") == :ask([:name(:dot)], :feeling(:love))
+
+expect parse(
+  "ask {each("dot", "dot about", "about", "everyone about", "them about")} them"
+) fails :topic
+
+expect parse("who agrees with them") fails :who
+expect parse("{each("nudge", "merge")} them") == :merge([:them])
+expect parse("nudge ada to them") == :merge([:name(:ada), :them])
+expect parse("nudge them {each("down", "to the sill")}") == :send_down(:them)
+expect parse("nudge {each("them+ada", "them all", "them and ada down", "theme")}") fails :nudge
