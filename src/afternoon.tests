@@ -148,7 +148,15 @@ test "any order of nudges gives the same story and the same farewell" (seed: u32
   }
 }
 
-type Step = wait | nudge(Name, Name) | down(Name) | ask(Name, Name) | mumble(Text)
+type Step =
+  | wait
+  | nudge(Name, Name)
+  | down(Name)
+  | ask(Name, Name)
+  | mumble(Text)
+  | who(Feeling)
+  | nudge_them
+  | them_down
 
 fn Step.line(self) -> Text {
   match self {
@@ -157,6 +165,9 @@ fn Step.line(self) -> Text {
     :down(name) => "nudge {name.name} down"
     :ask(one, other) => "ask {one.name} about {other.name}"
     :mumble(text) => "ask {text}"
+    :who(feeling) => "who felt {feeling.name}"
+    :nudge_them => "nudge them"
+    :them_down => "nudge them down"
   }
 }
 
@@ -759,4 +770,83 @@ test "a them of nobody takes an absent name's turn among refusals" {
   expect afternoon.say("ask them about pizza") == Misheard.topic.advice
   expect afternoon.say("nudge them to pizza") == Misheard.nudge.advice
   expect afternoon == Afternoon(4)
+}
+
+test "on any afternoon, nudge them makes one drop of just those that who named" (seed: u32) {
+  var rng = random.new(seed)
+  start = partly_played(seed)
+  for _ in 0..10 {
+    var afternoon = copy start
+    (found, brought) = afternoon.check_search(edit rng)
+    reply = afternoon.say("nudge them")
+    if found.first() is some(first) {
+      drop = afternoon.those_at(:glass(afternoon.spot_of(first)))
+      expect voice.names_of(drop) == (found + brought).sorted_by(name => name.name)
+    } else {
+      expect reply == no_them
+    }
+
+    for name in Name.all.filter(name => not found.has(name) and not brought.has(name)) {
+      expect afternoon.window.position(name) == start.window.position(name)
+    }
+  }
+}
+
+// A plain model of `nudge them down`, which reads the glass from the bottom row up.
+fn Afternoon.send_down_by_hand(edit self, names: [Name]) -> Text {
+  var said = List<Text>()
+  for row in reverse 0..window.rows {
+    for column in 0..window.columns {
+      drop = voice.names_of(@those_at(:glass(Spot { column, row })))
+      if drop.any(name => names.has(name)) { said.push(@say("nudge {drop[0].name} down")) }
+    }
+  }
+
+  said.join(" ")
+}
+
+test "as any afternoon goes on, them is as good as the names that are left" (seed: u32) {
+  var afternoon = partly_played(seed), rng = random.new(seed)
+  (found, _) = afternoon.check_search(edit rng)
+  while not afternoon.is_over {
+    left = found.filter(name => afternoon.window.position(name) != :sill)
+    other = Name.all[rng.below(Name.all.size)].name
+    lines: List<Text> = [
+      "ask them",
+      "ask them about {other}",
+      "ask {other} and them about fear",
+      "nudge them to {other}",
+      "nudge {other} them them",
+      "nudge them down",
+    ]
+
+    for line in lines {
+      var by_them = copy afternoon, by_name = copy afternoon
+      reply = by_them.say(line)
+      if left.is_empty() {
+        is_other_first = line.words().get(1) == other
+        refusal = by_name.say("nudge {other} {other}")
+        expect reply
+          == if is_other_first and not refusal.contains("wobbles") { refusal } else { no_them }
+      } else if line == "nudge them down" {
+        expect reply == by_name.send_down_by_hand(left)
+      } else {
+        expect reply == by_name.say(line.replace("them", left.map(name => name.name).join(" and ")))
+      }
+
+      expect by_them == by_name
+    }
+
+    _ = afternoon.say(if rng.below(3) == 0 { "nudge {other} to them" } else { "wait" })
+  }
+}
+
+test "the puddle has the last word once, if them takes all the rain down" (seed: u32) {
+  var afternoon = Afternoon(seed)
+  for _ in 0..10 { afternoon.say_and_check("wait") }
+  for line in ["who was afraid", "nudge them down", "who wasn't afraid", "nudge them down"] {
+    if not afternoon.is_over { afternoon.say_and_check(line) }
+  }
+
+  expect afternoon.is_over
 }
