@@ -26,6 +26,8 @@ In afternoon 4, `nudge ada bram cleo` makes a drop that says, among other things
 | `ask ada and bram about fear` | put a question to several drops |
 | `ask about the sea` | put a question to the whole window |
 | `topics` | see what there is to ask about |
+| `who loved the sea` | find the raindrops that fit a description |
+| `ask them`, `nudge them` | question those that you found, or join their drops |
 | `nudge ada to bram` | join two drops, or more |
 | `nudge ada down` | send a drop to the sill, with any that are in its way |
 | `wait`, or just Enter | let more rain land, and drops of three or more slide |
@@ -52,7 +54,7 @@ drop or for the whole window:
 
 The limit is that a drop spots words, and doesn't understand English. "Did you sleep well?" is about
 the well, and "anything but the sea" is about the sea. A feeling has to be spelled as it's listed, so
-"afraid" and "bored" name nothing.
+"afraid" and "bored" name nothing, except after `who`.
 
 ### Asking several drops
 Names or initials that come straight after the verb, with "and" before the last, are all asked, as in
@@ -66,6 +68,49 @@ Names or initials that come straight after the verb, with "and" before the last,
 - If all the names are in one drop, it replies as if it were asked alone.
 - If one of those asked isn't on the glass, nobody answers, and the narrator says where the first such
   raindrop is.
+
+## Finding who felt alike
+`who` finds the raindrops on the glass that fit a description, each by its own memories, even inside a
+merged drop. It moves nothing, and passes no time. After the nudge above,
+`who loved the sea and never got bored` gets:
+
+    You look for those who loved the sea and never got bored, and find Cleo. A
+    nudge would bring Ada and Bram too.
+
+"And" or "but" divides a description into parts, and a raindrop has to fit them all.
+
+| A part has just | As in | A raindrop fits if it |
+|-|-|-|
+| a place | `who turned a mill wheel` | remembers it |
+| a feeling | `who was afraid` | had it anywhere |
+| both | `who loved the sea` | had that feeling there |
+| agree, agrees or agreed, and a name | `who agrees with ada` | felt as Ada did about some place that both remember |
+| disagree, disagrees or disagreed, and a name | `who disagrees with ada` | felt differently about some such place |
+
+- The last two may also have a place, which alone then counts: `who agrees with ada about the sea`.
+  Ada is never found herself. She may be on the sill, but not overhead.
+- "Not", "never" or a word that ends in "n't" reverses its own part, once.
+- Words are spotted as in a question: others are passed over, and of two of a kind the first counts.
+  Initials don't count. "Loves", "loved", "fears", "feared", "afraid", "fright" and "bored" name
+  their feelings here.
+- Any other part, even an empty one, refuses the line.
+
+The limit is that parts borrow nothing from each other. `who loved the sea and the cloud` finds those
+who loved the sea and remember the cloud, whatever they thought of it. For love of both, type
+`who loved the sea and loved the cloud`. A comma or an "or" divides nothing. The narrator always says
+back what was understood.
+
+### Them
+"Them" stands for the names that the last `who` found, alphabetically, less any that are now on the
+sill. Later landings and merges add nobody. The next `who` that isn't refused replaces them, even if it
+finds nobody.
+
+- It goes wherever a name is asked or nudged, as in `ask them about fear`, `ask dot and them` or
+  `nudge them to ada`. It's never a topic.
+- `nudge them` joins their drops.
+- `nudge them down` sends each of their drops to the sill in turn, lowest first and then from left to
+  right.
+- If it stands for nobody, the line is refused, as it would be for a name that isn't on the glass.
 
 ## What's proved
 **Counting**

@@ -850,3 +850,18 @@ test "the puddle has the last word once, if them takes all the rain down" (seed:
 
   expect afternoon.is_over
 }
+
+test "help shows who, them and asking several drops, by lines that work" {
+  var afternoon = Afternoon(4)
+  shown = afternoon.say("help")
+  for line in [
+    "ask ada and bram",
+    "who loved the sea",
+    "who agrees with ada",
+    "ask them",
+    "nudge them",
+    "nudge them down",
+  ] {
+    expect shown.contains(line) and afternoon.say(line).contains("Bram")
+  }
+}

@@ -29,6 +29,15 @@ expect_text out 'I rose from the sea, and found it repetitive.'
 expect_text out 'To draw the curtain, type quit by itself.'
 [ "$(grep 'I rose from the sea' out | cut -d: -f1 | tr -d ' \n')" = BramAdaCleo ]
 
+# A huge description, and a huge list of those that it found.
+{
+  printf 'who '; yes 'agrees with ada but' | head -n 100000 | tr '\n' ' '; echo "wasn't afraid"
+  printf 'ask '; yes 'them and' | head -n 100000 | tr '\n' ' '; echo 'cleo about the sea'
+} | "$PROGRAM" --seed 4 > out
+tr '\n' ' ' < out > unwrapped
+expect_text unwrapped 'agreed with Ada and never took fright, and find Fern.'
+[ "$(grep 'I rose from the sea' out | cut -d: -f1 | tr -d ' \n')" = FernCleo ]
+
 # The largest drop there can be: all of the afternoon's rain.
 {
   yes wait | head -n 10
