@@ -135,19 +135,29 @@ finds nobody.
   the sill. It tells the memory that the most share, with a counting word that fits. No other command
   but `quit` ends the afternoon.
 
+**Who and them,** once a description is read
+- `who` finds exactly the raindrops on the glass that fit every part, once each, however they have
+  merged. It moves nothing, and is refused only for a name that's overhead. Those that a nudge would
+  bring are exactly the others in their drops. That proof stops before the sentence is put together.
+- "Them" is then those who were found. After any other command it has gained nobody, and has lost just
+  those on the sill.
+- If "them" stands for anybody, `nudge them` leaves one drop of exactly them and those that a nudge
+  would bring.
+
 **Refusals**
-- A line that's refused, because it isn't understood or names a raindrop that isn't there, changes
-  nothing. No time passes, and the afternoon goes on.
+- A line that's refused, because it isn't understood or names somebody who isn't there, changes
+  nothing, not even "them". No time passes, and the afternoon goes on.
 
 **Questions,** once they're split into words
 - The topic is never a place that none of the words names. If any of them names a place, the topic is
   the first that's named, whatever the other words are.
 - A list of those who are asked runs to the last name that follows an "and", and never past a word
-  that isn't a name. Without such a list, just the first word says who is asked.
+  that isn't a name. "Them" counts as one. Without such a list, just the first word says who is asked.
 - A question that has a topic gets one answer from each drop that was named, in the order first named,
   made from that drop and the topic that was found. Being asked with others only adds a label. It's
-  refused only if one of them isn't on the glass, or if it's about a raindrop that hasn't landed, and
-  then nobody answers. Life stories are made from the drops that were named too, once each.
+  refused only if one of them isn't on the glass, if "them" is nobody, or if it's about a raindrop
+  that hasn't landed, and then nobody answers. Life stories are made from the drops that were named
+  too, once each.
 - At a question to the whole window, each drop that knows of the topic answers once, for itself, and
   no other does.
 - An answer about a place or a feeling opens with that drop's sentence for that place or feeling.
@@ -160,8 +170,11 @@ finds nobody.
   which words stand for which place or raindrop, including plurals, that each thing belongs to one
   story, putting a raindrop before a feeling, when a life story is told, the order in which the whole
   window speaks up, and that asking changes nothing.
+- **The rest of who and them:** reading a description, the narrator's reply, alphabetical order, which
+  refusal comes first, and `nudge them down`. Generated descriptions are checked against a plain model,
+  and "them" against typing the names by hand.
 - **The play:** reading other commands, including that `wait` and `quit` have to stand alone, which
-  drops a nudge moves, the weather, the narrator, the drawing, that an answer or the puddle's last word
+  drops other nudges move, the weather, the narrator, the drawing, that an answer or the puddle's last word
   is printed once it's made, that the right raindrops speak after a merge or at the sill, and that each
   gets one farewell. Generated afternoons are questioned, nudged and played to their end against plain
   models, and test/run.sh merges all twenty-six in the built program.

@@ -53,6 +53,8 @@ pub type Afternoon {
   // There's one raindrop for each name, and the name finds it.
   claim @window.raindrops.size == Name.all.size
   claim every at, raindrop in @window.raindrops { Int(raindrop.name) == at }
+  // Nobody is found before landing, so no landing can add to "them".
+  claim every name in @found { @window.position(name) != :sky }
 
 // The player named a raindrop that isn't on the glass, or said "them" of nobody.
 type Absent = overhead(Name) | departed(Name) | them
@@ -153,8 +155,27 @@ spec fn is_overhead(pane: Window, topic: Topic) -> Bool {
   topic is :name(name) and pane.position(name) == :sky
 }
 
+spec fn mentions_overhead(pane: Window, parts: [Part]) -> Bool {
+  any part in parts {
+    part.experience is :compared(_, name, _) and pane.position(name) == :sky
+  }
+}
+
+// Just the raindrops on the glass that fit every part are listed, once each. Which drop they're in
+// doesn't come into it.
+spec fn are_found_by(pane: Window, parts: [Part], names: [Name]) -> Bool {
+  every name: Name {
+    names.count_of(name) == Int(
+      pane.position(name) is :glass(_)
+        and pane.raindrops.get(Int(name)) is some(raindrop)
+        and every part in parts { part.is_true_of(raindrop, pane.raindrops) }
+    )
+  }
+}
+
 fn Afternoon.obey(edit self, command: Command, edit page: Page) {
   spec pane = old @window
+  spec them = (old self).them()
 
   // A question is put once to the drops that were named, about the topic that was found. It's
   // refused only if one of them isn't on the glass, or if it's about a raindrop that hasn't landed.
@@ -196,6 +217,37 @@ fn Afternoon.obey(edit self, command: Command, edit page: Page) {
 
   claim before Afternoon.ask_everyone(_, subject, _) {
     command is :ask_everyone(topic) and is_about(pane, topic, subject)
+  }
+
+  // `who` moves nothing, and is refused only for a name that's overhead. It reports exactly those
+  // who fit and the others in their drops, and "them" is then the ones who fit.
+  claim if command is :who(parts) {
+    identical(@window, pane) and fails == mentions_overhead(pane, parts)
+  }
+
+  claim if succeeds and command is :who(parts) {
+    are_found_by(pane, parts, @them()) and findings.calls.size == 1
+  }
+
+  claim before findings(parts, found, brought) {
+    command == :who(parts)
+      and are_found_by(pane, parts, found)
+      and brought == pane.companions(found)
+  }
+
+  // After any other command, "them" has gained nobody, and has lost just those on the sill.
+  claim if command is not :who(_) {
+    every name: Name {
+      @them().has(name) == (them.has(name) and @window.position(name) != :sill)
+    }
+  }
+
+  // `nudge them` leaves one drop of exactly them and the others in their drops.
+  claim if command == :merge([:them]) and them.first() is some(first) {
+    succeeds and @window.position(first) is :glass(_) and every name: Name {
+      (@window.position(name) == @window.position(first))
+        == (them.has(name) or pane.companions(them).has(name))
+    }
   }
 
   // The puddle speaks for all of the rain, as soon as it's all on the sill, and that's the end.
@@ -255,6 +307,9 @@ fn Afternoon.spots_of(self, names: [Name]) -> List<Spot> {
 
 // Everyone is looked up before anything is done, so that a mistake in the last name moves nothing.
 fn Afternoon.drops_of(self, parties: [Party]) -> List<Spot> {
+  claim succeeds == @are_present(parties)
+  claim if succeeds { are_drops_of(@window, @meant_by(parties), result) }
+
   // The refusal is about the first who is missing, whether that's a name or "them".
   for party in parties {
     match party {
@@ -363,6 +418,8 @@ fn Afternoon.search(edit self, parts: [Part], edit page: Page) {
 }
 
 fn Afternoon.who_fits(self, parts: [Part]) -> List<Name> {
+  claim are_found_by(@window, parts, result)
+
   rain = @window.raindrops
   Name.all.filter(
     name => @window.position(name) is :glass(_)
@@ -378,26 +435,69 @@ fn findings(parts: [Part], found: [Name], brought: [Name]) -> Text {
   "{report} A nudge would bring {voice.roll_call(brought)} too."
 }
 
+spec fn is_at_any(pane: Window, name: Name, spots: [Spot]) -> Bool {
+  pane.position(name) is :glass(spot) and spots.has(spot)
+}
+
 fn Afternoon.merge(edit self, spots: [Spot], edit page: Page) {
+  spec pane = old @window
+  claim identical(self, Afternoon { ..old self, window: @window })
+  claim identical(@window.raindrops, pane.raindrops)
+
+  // Those at the spots end up in one drop, with nobody else, and no others move.
+  claim every name: Name {
+    if is_at_any(pane, name, spots) {
+      @window.position(name) is :glass(_)
+    } else {
+      @window.position(name) == pane.position(name)
+    }
+  }
+
+  claim every name: Name, other: Name {
+    if is_at_any(pane, name, spots) {
+      (@window.position(other) == @window.position(name)) == is_at_any(pane, other, spots)
+    }
+  }
+
   if spots.size < 2 {
     return page.narrate("That is one drop already. It wobbles politely.")
   }
 
   parties = english.listed(spots.map(spot => @label(spot)))
   var meeting = spots[0]
-  for spot in spots[1..] { meeting = @window.merge(meeting, spot) }
+  for at in 1..spots.size {
+    invariant spots[..at].has(meeting)
+    invariant every name: Name {
+      @window.position(name)
+        == if is_at_any(pane, name, spots[..at]) { :glass(meeting) } else { pane.position(name) }
+    }
+
+    meeting = @window.merge(meeting, spots[at])
+  }
+
   page.narrate("{parties} tremble, touch, and are one drop. It clears its throat.")
   page.quote(voice.autobiography(@window.inside(meeting)))
 }
 
+// Nobody has been added to "them", by being found or by coming back from the sill.
+spec fn Afternoon.adds_nobody_to(self, earlier: Afternoon) -> Bool {
+  @found == earlier.found and every name: Name {
+    if earlier.window.position(name) == :sill { @window.position(name) == :sill }
+  }
+}
+
 // The lowest goes first, so that no drop is swept away before its turn.
 fn Afternoon.send_down(edit self, spots: [Spot], edit page: Page) {
+  claim @adds_nobody_to(old self)
+
   for spot in spots.sorted_by(start => (-start.row, start.column)) {
     @run(spot, window.rows, edit page)
   }
 }
 
 fn Afternoon.wait(edit self, edit page: Page) {
+  claim @adds_nobody_to(old self)
+
   spots = @window.wet_spots()
   if @window.still_overhead().is_empty() {
     if spots.first() is some(highest) { @run(highest, window.rows, edit page) }

@@ -13,9 +13,36 @@ pub type Experience =
 
 pub data Part { experience: Experience, is_reversed: Bool = false }
 
+// Whether two raindrops both remember a place, and felt alike or differently there.
+spec fn is_stance_at(stance: Stance, place: Place, one: Raindrop, other: Raindrop) -> Bool {
+  one.memories.has(place)
+    and other.memories.has(place)
+    and (one.memories.get(place) == other.memories.get(place)) == (stance == :agreed)
+}
+
+spec fn has_had(raindrop: Raindrop, experience: Experience, rain: [Raindrop]) -> Bool {
+  match experience {
+    :place(place) => raindrop.memories.has(place)
+    :feeling(feeling) => any place: Place { raindrop.memories.get(place) == feeling }
+    :feeling_at(feeling, place) => raindrop.memories.get(place) == feeling
+    :compared(stance, name, only) => rain.get(Int(name)) is some(other) and any place: Place {
+      (only is none or only == place) and is_stance_at(stance, place, raindrop, other)
+    }
+  }
+}
+
+pub spec fn Part.mentions(self, name: Name) -> Bool {
+  @experience is :compared(_, named, _) and named == name
+}
+
+pub spec fn Part.is_true_of(self, raindrop: Raindrop, rain: [Raindrop]) -> Bool {
+  not @mentions(raindrop.name) and has_had(raindrop, @experience, rain) != @is_reversed
+}
+
 // `rain` is all of the afternoon's raindrops, in the order of their names.
 pub fn Part.fits(self, raindrop: Raindrop, rain: [Raindrop]) -> Bool {
   require rain.size == Name.all.size
+  claim result == @is_true_of(raindrop, rain)
 
   has_had_it = match @experience {
     :place(place) => raindrop.remembers(place)

@@ -68,8 +68,16 @@ pub fn Window.wet_spots(self) -> List<Spot> {
   spots.sorted_by(spot => (spot.row, spot.column))
 }
 
+pub spec fn Window.is_with_any(self, other: Name, names: [Name]) -> Bool {
+  @position(other) is :glass(_) and any name in names { @position(name) == @position(other) }
+}
+
 // Returns the other raindrops that share a drop with any of these, in alphabetical order.
 pub fn Window.companions(self, names: [Name]) -> List<Name> {
+  claim every other: Name {
+    result.count_of(other) == Int(not names.has(other) and @is_with_any(other, names))
+  }
+
   Name.all.filter(
     other => not names.has(other)
       and @position(other) is :glass(_)
