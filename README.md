@@ -148,11 +148,14 @@ finds nobody.
 - A line that's refused, because it isn't understood or names somebody who isn't there, changes
   nothing, not even "them". No time passes, and the afternoon goes on.
 
-**Questions,** once they're split into words
+**Questions,** once they're split into words, less little ones such as "the"
 - The topic is never a place that none of the words names. If any of them names a place, the topic is
   the first that's named, whatever the other words are.
 - A list of those who are asked runs to the last name that follows an "and", and never past a word
   that isn't a name. "Them" counts as one. Without such a list, just the first word says who is asked.
+- A line is a question just if it begins with `ask` or `interview`, leaving aside any "and". Those who
+  are asked come straight after that, and the topic is sought in all the words after them, in order,
+  with only "and" left out.
 - A question that has a topic gets one answer from each drop that was named, in the order first named,
   made from that drop and the topic that was found. Being asked with others only adds a label. It's
   refused only if one of them isn't on the glass, if "them" is nobody, or if it's about a raindrop
@@ -166,7 +169,7 @@ finds nobody.
 - **Turning those facts into sentences,** including the spelling of numbers, what follows an answer's
   first sentence, and the words of an answer about a raindrop. src/listener.tests reads the words back
   and checks them against the raindrops, for drops of every size.
-- **The rest of a question:** splitting it into words, and parting those who are asked from the rest,
+- **The rest of a question:** splitting it into words, dropping its marks and its little words,
   which words stand for which place or raindrop, including plurals, that each thing belongs to one
   story, putting a raindrop before a feeling, when a life story is told, the order in which the whole
   window speaks up, and that asking changes nothing.

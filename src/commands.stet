@@ -68,7 +68,6 @@ pub fn parse(line: [u8]) -> Command {
 
   typed = words_of(line)
   if as_question(typed) is some(question) { return parse_question(question) }
-  if first_unmarked(typed) == "who" { return :who(parse_description(typed)) }
   if line.trim().is_empty() { return :wait }
 
   words = without_and(typed)
@@ -81,6 +80,7 @@ pub fn parse(line: [u8]) -> Command {
     "topics" => :topics
     "quit" | "exit" => if stands_alone(verb, line) { :quit } else { fail Misheard.quit }
     "nudge" | "merge" => parse_nudge(rest)
+    _ if first_unmarked(typed) == "who" => :who(parse_description(typed))
     else => fail Misheard.verb
   }
 }
@@ -106,30 +106,69 @@ fn words_of(line: [u8]) -> List<Text> {
 // "And" only matters in saying who is asked.
 fn without_and(words: [Text]) -> List<Text> { words.filter(word => word != "and") }
 
+// The verb is the line's first word but for "and", and those who are asked come straight after it.
+// The phrase is all that follows them, in order, with nothing left out but "and".
+spec fn is_parted(typed: [Text], question: Question) -> Bool {
+  bare = typed.flat_map(word => unmarked(word))
+  verb_at = bare.find_where(word => word != "and") else return false
+  start = verb_at + 1
+  end = start + end_of_asked(bare[start..])
+  end <= bare.size
+    and question.asked == bare[start..end].filter(word => word != "and")
+    and any count in 0..=typed.size {
+      front = typed[..count].flat_map(word => unmarked(word))
+      end <= front.size
+        and question.phrase == (front[end..] + typed[count..]).filter(word => word != "and")
+    }
+}
+
 // Frees a question's verb and whoever is asked from any marks, as in "ask ada: was it the sea?".
 // Other commands aren't read so loosely, since they can't be undone.
 fn as_question(typed: [Text]) -> Question? {
+  claim (result is not none) == (first_unmarked(typed) is some("ask" | "interview"))
+  claim if result is some(question) { is_parted(typed, question) }
+
   verb = try first_unmarked(typed)
   if verb is not "ask" | "interview" { return none }
 
-  bare = unmarked(typed)
-  start = 1 + (bare.find(verb) else panic("the verb is one of the line's words"))
+  bare = typed.flat_map(word => unmarked(word))
+  start =
+    1 + (bare.find_where(word => word != "and") else panic("the verb is one of the line's words"))
   end = start + end_of_asked(bare[start..])
-  var words = List<Text>()
-  for word in typed {
-    if words.size < end { words.append(unmarked([word])) } else { words.push(word) }
+
+  // Later words keep their marks, since "b;" isn't an initial.
+  var count: Size = 0, front = List<Text>()
+  while front.size < end {
+    invariant count <= typed.size and front == typed[..count].flat_map(word => unmarked(word))
+
+    front.append(unmarked(typed[count]))
+    count += 1
   }
 
-  Question { asked: without_and(words[start..end]), phrase: without_and(words[end..]) }
+  Question {
+    asked: without_and(bare[start..end]),
+    phrase: without_and(front[end..] + typed[count..]),
+  }
 }
 
-fn unmarked(typed: [Text]) -> List<Text> {
-  bare_words(typed).filter(word => not little_words.has(word))
+fn unmarked(typed: Text) -> List<Text> {
+  var words = bare_words([typed])
+  words.retain(word => not little_words.has(word))
+  words
 }
 
 fn first_unmarked(typed: [Text]) -> Text? {
-  for word in typed {
-    if without_and(unmarked([word])).first() is some(first) { return first }
+  claim result == typed.flat_map(word => unmarked(word)).first_where(word => word != "and")
+
+  for at, word in typed {
+    invariant every earlier in typed[..at].flat_map(other => unmarked(other)) { earlier == "and" }
+
+    proof flat_map_join(typed[..at + 1], typed[at + 1..], other => unmarked(other))
+    prove typed.flat_map(other => unmarked(other))
+      == typed[..at].flat_map(other => unmarked(other))
+        + unmarked(word)
+        + typed[at + 1..].flat_map(other => unmarked(other))
+    if without_and(unmarked(word)).first() is some(first) { return first }
   }
 
   none
@@ -238,15 +277,17 @@ fn parse_topic(phrase: [Text]) -> Topic {
 }
 
 // Splits words at anything but a letter, so that no mark can hide a name or a topic.
-fn bare_words(phrase: [Text]) -> List<Text> {
-  whole_words(phrase).map(word => without_ending(word))
-}
+fn bare_words(phrase: [Text]) -> List<Text> { split_at_marks(phrase, word => without_ending(word)) }
 
 // These keep their endings, as in "wasn't".
-fn whole_words(phrase: [Text]) -> List<Text> {
+fn whole_words(phrase: [Text]) -> List<Text> { split_at_marks(phrase, word => copy word) }
+
+fn split_at_marks(phrase: [Text], spelled: fn(Str) -> Text) -> List<Text> {
   text = phrase.join(" ").replace("’", "'")
   parts = unicode.split_where(text, c => c != '\'' and not unicode.is_letter(c))
-  parts.map(part => copy part.trim_chars("'")).filter(word => not word.is_empty())
+  var words = parts.map(part => spelled(part.trim_chars("'")))
+  words.retain(word => not word.is_empty())
+  words
 }
 
 // "The sea's" names a place. "O'clock" and "I'd" stay whole, so that neither leaves an initial.

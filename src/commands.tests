@@ -105,6 +105,16 @@ expect parse(each("ask ada bram and", "ask and ada bram")) == :ask([:name(:ada)]
 expect parse("ask {each("about", "everyone and")} ada and bram") == :ask_everyone(:name(:ada))
 expect parse("ask adam and bram") fails :ask
 
+test "the topic is found wherever it stands after those who are asked" {
+  asked = each("ada", "them", "a, b and them", "a+b—and—c", "everyone")
+  gap = each(" ", "—", " and ", ":the:")
+  for at in 0..4 {
+    var words = List.filled(4, copy "so")
+    words[at] = "salt"
+    expect parse("and ask {asked}{gap}{words.join(gap)}") == parse("ask {asked} about the sea")
+  }
+}
+
 const marks = "!\"#$%&()*+,-./:;<=>?@[\\]^_`\{|}~“”‘«»…—¿"
 
 test "any mark beside a word leaves its meaning alone" {
