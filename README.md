@@ -177,10 +177,10 @@ finds nobody.
   refusal comes first, and `nudge them down`. Generated descriptions are checked against a plain model,
   and "them" against typing the names by hand.
 - **The play:** reading other commands, including that `wait` and `quit` have to stand alone, which
-  drops other nudges move, the weather, the narrator, the drawing, that an answer or the puddle's last word
-  is printed once it's made, that the right raindrops speak after a merge or at the sill, and that each
-  gets one farewell. Generated afternoons are questioned, nudged and played to their end against plain
-  models, and test/run.sh merges all twenty-six in the built program.
+  drops other nudges move, the weather, the narrator, the drawing, that an answer or the puddle's last
+  word is printed once it's made, that the right raindrops speak after a merge or at the sill, and that
+  each gets one farewell. Generated afternoons are questioned, nudged and played to their end against
+  plain models, and test/run.sh merges all twenty-six in the built program.
 
 Indexes, ranges and preconditions that the compiler can't prove are checked at run time. The proofs
 are about calls that return, and don't say that those checks always pass.

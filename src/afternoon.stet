@@ -322,6 +322,9 @@ fn Afternoon.drops_of(self, parties: [Party]) -> List<Spot> {
 }
 
 fn Afternoon.stands_for(self, party: Party) -> List<Name> {
+  // The claims on questions call this too, so they wouldn't notice a slip in it.
+  claim if party is :name(name) { result == [name] } else { result == @them() }
+
   match party {
     :name(name) => [name]
     :them => @them()
@@ -463,7 +466,7 @@ fn Afternoon.merge(edit self, spots: [Spot], edit page: Page) {
     return page.narrate("That is one drop already. It wobbles politely.")
   }
 
-  parties = english.listed(spots.map(spot => @label(spot)))
+  labels = english.listed(spots.map(spot => @label(spot)))
   var meeting = spots[0]
   for at in 1..spots.size {
     invariant spots[..at].has(meeting)
@@ -475,7 +478,7 @@ fn Afternoon.merge(edit self, spots: [Spot], edit page: Page) {
     meeting = @window.merge(meeting, spots[at])
   }
 
-  page.narrate("{parties} tremble, touch, and are one drop. It clears its throat.")
+  page.narrate("{labels} tremble, touch, and are one drop. It clears its throat.")
   page.quote(voice.autobiography(@window.inside(meeting)))
 }
 

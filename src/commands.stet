@@ -263,7 +263,11 @@ fn parse_topic(phrase: [Text]) -> Topic {
   }
 
   words = bare_words(phrase)
-  for word in words {
+  for at, word in words {
+    invariant every earlier in words[..at] {
+      not Place.all.any(place => place.is_named_by(earlier))
+    }
+
     if place_of(word) is some(place) { return :place(place) }
   }
 
