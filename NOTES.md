@@ -1,5 +1,13 @@
 # Notes
 
+## Open question
+Should raindrops that are remembered for the same place, but felt differently about it, share a toast?
+The ticket on toasts gives them all the first one's, but a toast also says what they thought. In
+afternoon 4 it would say that Ada and Cleo "dared not look down" from the mill wheel, when Cleo took
+pride in the bread. That breaks rule 2, so for now only those who felt alike share, and a place can
+have up to three toasts. One toast for them all would need new words, with the opinions side by side,
+and a wish that suits them all.
+
 ## Rules that must always hold
 1. When a drop says all, most, half, both, neither, none or a number, that's exactly true of the
    raindrops inside it.
@@ -22,6 +30,8 @@
     in one drop.
 13. "Them" is those that the last `who` found, less any on the sill. Only a `who` that isn't refused
     replaces them, and no landing or merge adds anybody.
+14. Everyone inside a drop is named in exactly one of its toasts, and nobody else is. A raindrop that's
+    alone speaks for itself, with no toast.
 
 ## Other rules
 - Seven raindrops are on the glass at the start. Only `wait` passes time, and each lands two more.
@@ -46,7 +56,10 @@
 - The program ends when every raindrop is on the sill, at `quit`, or when its input ends. Drops that
   are still on the glass then give no farewell. Nothing is saved.
 - "All" and "none" are for three or more, and a pair says "both" and "neither". "Of us" always means
-  the whole drop. A bare number, as in "five loved the salt", replaces more than three names.
+  the whole drop. A bare number, as in "five loved the salt", replaces more than three names,
+  except in a toast, which lists them all.
+- Raindrops that one farewell remembers for the same place, with the same feeling, share a toast. It's
+  the one that the first of them would get if none were shared, and sharing changes no other's wish.
 - In a question, anything but a letter separates words, so "sea-salt" is two. What follows an
   apostrophe is ignored, so "the sea's" names the sea, but "o'clock" and "I'd" name nothing. That
   goes for whoever is asked too, as in `ask ada: did you love the sea?`.
