@@ -38,6 +38,18 @@ A drop answers to any name inside it, or just the initial, as in `nudge a b c`.
 `wait` (or `w`) and `quit` (or `exit`) can't be undone, so they act only if no other letter or digit
 is on the line. `Quit!` quits, but `quit it, ada` and `wait 5` are refused.
 
+## Farewells
+At the sill, a merged drop toasts everyone inside it, each for the rarest of its own memories.
+Raindrops that are remembered for the same place, and felt the same about it, share one toast. In
+afternoon 7, `nudge ada bram dot gus` and then `nudge ada down` gets, among others:
+
+    For Ada and Dot, who once sat in a forgotten cup of tea, and liked going
+    slowly cold: we can almost remember it ourselves.
+
+A shared toast lists all of its names alphabetically, and comes at the first one's turn. Those who felt
+differently about the place don't share, since a toast says what they thought of it. Nor do drops that
+reach the sill separately.
+
 ## Asking questions
 You can ask in your own words, as in `ask ada did you love the sea?`. One rule finds the topic, for a
 drop or for the whole window:

@@ -28,29 +28,45 @@ pub fn tributes(members: [Raindrop]) -> List<Tribute> {
   })
 }
 
+// A toast to all who are remembered for one place, and felt the same about it.
+data Toast { names: List<Name>, place: Place, feeling: Feeling, wish: Text }
+
+// Those who felt differently about a place don't share, since a toast says what they thought of it.
+fn toasts(members: [Raindrop]) -> List<Toast> {
+  honoured = tributes(members)
+  var raised = List<Toast>()
+  for at, tribute in honoured {
+    Tribute { name, place, feeling } = tribute
+    if raised.find_where(toast => toast.place == place and toast.feeling == feeling) is some(same) {
+      raised[same].names.push(name)
+    } else {
+      // Raindrops that felt alike take the wishes in turn, so that they don't all get the same one.
+      // One that joins an earlier toast still uses up its turn.
+      turn = temperament(members) + honoured[..at].count(other => other.feeling == feeling)
+      raised.push(Toast { names: [name], place, feeling, wish: wish(feeling, turn) })
+    }
+  }
+
+  raised
+}
+
+fn Toast.words(self) -> Text {
+  "For {voice.roll_call(@names)}, who {deed_and_opinion(@place, @feeling)}: {@wish}."
+}
+
 pub fn speech(members: [Raindrop]) -> List<Text> {
   require members.size > 0
 
-  honoured = tributes(members)
-  if honoured is [only] {
+  if tributes(members) is [only] {
     return [
       "So this is the sill. I am {only.name.title()}, and I kept myself to myself. "
-        + "I {deed_and_opinion(only)}. {reckoning(members)} {goodbye(members)}",
+        + "I {deed_and_opinion(only.place, only.feeling)}. {reckoning(members)} {goodbye(members)}",
     ]
-  }
-
-  var toasts = List<Text>()
-  for at, tribute in honoured {
-    // Raindrops that felt alike take the wishes in turn, so that they don't all get the same one.
-    turn = temperament(members) + honoured[..at].count(other => other.feeling == tribute.feeling)
-    toasts.push(
-      "For {tribute.name.title()}, who {deed_and_opinion(tribute)}: {wish(tribute.feeling, turn)}."
-    )
   }
 
   everyone = shares.among(members, _ => true).subject()
   ["So this is the sill. {everyone} made it, and there is just time to say a few words."]
-    + toasts
+    + toasts(members).map(toast => toast.words())
     + [reckoning(members), goodbye(members)]
 }
 
@@ -73,8 +89,8 @@ pub fn last_word(members: [Raindrop]) -> List<Text> {
   ["{share.subject()} {voice.dated_deed(commonest)}. {everyone.subject()} came to your window."]
 }
 
-fn deed_and_opinion(tribute: Tribute) -> Text {
-  "{voice.dated_deed(tribute.place)}, and {tribute.place.opinion(tribute.feeling)}"
+fn deed_and_opinion(place: Place, feeling: Feeling) -> Text {
+  "{voice.dated_deed(place)}, and {place.opinion(feeling)}"
 }
 
 // Chooses among wordings. It differs from drop to drop, but depends only on who's inside.

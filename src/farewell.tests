@@ -1,3 +1,6 @@
+import random
+import ./english
+import ./raindrops
 import ./samples { ada, bram, cleo, raindrop }
 
 test "a drop says a word for each raindrop inside it" {
@@ -11,6 +14,64 @@ test "a drop says a word for each raindrop inside it" {
       + "None of us ever lay at the bottom of a well. Next time, perhaps.",
     "We met on a window, and it was long enough. Goodbye.",
   ]
+}
+
+test "of those who remember a place, just those who are remembered for it and felt alike share" {
+  members = [
+    raindrop(:ada, [(:tea, :love)]),
+    raindrop(:bram, [(:tea, :fear)]),
+    raindrop(:cleo, [(:tea, :love), (:comet, :love)]),
+    raindrop(:dot, [(:tea, :boredom)]),
+    raindrop(:eli, [(:tea, :fear)]),
+    raindrop(:fern, [(:tea, :love)]),
+  ]
+  expect toasts(members).map(toast => (toast.names, toast.place, toast.feeling)) == [
+    ([:ada, :fern], :tea, :love),
+    ([:bram, :eli], :tea, :fear),
+    ([:cleo], :comet, :love),
+    ([:dot], :tea, :boredom),
+  ]
+}
+
+test "one toast names all twenty-six, if they're all remembered for the same thing" {
+  [_, toast, _, _] =
+    speech(Name.all.map(name => raindrop(name, [(:sea, :love)]))) else panic("not one toast")
+  expect toast.starts_with(
+    "For Ada, Bram, Cleo, Dot, Eli, Fern, Gus, Hob, Ivy, Jude, Kit, Lark, Mab, Ned, Opal, Pip, "
+      + "Quin, Rue, Sol, Tam, Uma, Vic, Wren, Xan, Yara and Zed, who rose from the sea, "
+  )
+}
+
+// A plain model: write a toast for each raindrop, then strike out those that repeat an earlier
+// one's memory, and move their names up.
+fn expected_toasts(members: [Raindrop]) -> List<Text> {
+  var turns = Map<Feeling, Int>(), drafts = List<(Text, Text, Text)>()
+  for tribute in tributes(members) {
+    turn = temperament(members) + (turns.get(tribute.feeling) else 0)
+    turns.increment(tribute.feeling)
+    memory = "{voice.dated_deed(tribute.place)}, and {tribute.place.opinion(tribute.feeling)}"
+    drafts.push((tribute.name.title(), memory, wish(tribute.feeling, turn)))
+  }
+
+  var kept = List<Text>()
+  for (name, memory, hope) in drafts {
+    names = drafts.filter(draft => draft.1 == memory).map(draft => draft.0).sorted()
+    if names[0] == name {
+      kept.push("For {english.listed(names)}, who {memory}: {hope}.")
+    }
+  }
+
+  kept
+}
+
+test "in drops of every size, sharing changes only the names in a toast that's kept" {
+  size = each(2..27)
+  var rng = random.new(size * 100 + each(0..8))
+  var shower = raindrops.shower(edit rng)
+  rng.shuffle(edit shower)
+  members = shower[..size].sorted_by(member => Int(member.name))
+  spoken = speech(members)
+  expect spoken[1..spoken.size - 2] == expected_toasts(members)
 }
 
 test "a raindrop alone speaks for itself" {

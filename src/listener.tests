@@ -157,13 +157,30 @@ fn check_comparison(members: [Raindrop], stranger: Raindrop) {
   }
 }
 
+fn remembered_for(members: [Raindrop], member: Raindrop) -> (Place, Feeling?) {
+  rarest = rarest_of(members, place => member.memories.has(place))
+  (rarest, member.memories.get(rarest))
+}
+
+// Returns the names that belong in each toast, in the order of their first names.
+fn companies(members: [Raindrop]) -> List<List<Name>> {
+  var found = List<List<Name>>()
+  for member in members {
+    memory = remembered_for(members, member)
+    found.push_unique(those(members, other => remembered_for(members, other) == memory))
+  }
+
+  found
+}
+
 fn check_farewell(members: [Raindrop]) {
   speech = farewell.speech(members)
   sentences = sentences_of(speech)
-  expect names_in(speech.join(" ")) == those(members, _ => true)
+  named = speech.map(paragraph => names_in(paragraph))
+  expect named.filter(names => names.size > 0) == companies(members)
   for feeling in Feeling.all { check_feeling(sentences, feeling, members) }
   for member in members {
-    tribute = speech.first_where(paragraph => names_in(paragraph) == [member.name])
+    tribute = speech.first_where(paragraph => names_in(paragraph).has(member.name))
       else panic("nothing is said for {member.name}")
     rarest = rarest_of(members, place => member.memories.has(place))
     for place, feeling in member.memories {

@@ -46,7 +46,11 @@ expect_text unwrapped 'agreed with Ada and never took fright, and find Fern.'
 } | "$PROGRAM" --seed 1 > out
 expect_text out '(Ada+25)'
 expect_text out 'The glass is clear'
-[ "$(grep -c '^    For .*, who' out)" = 26 ]
+
+# Each of the twenty-six is named once. Between them, they are remembered for 23 different things.
+tr -s '\n ' ' ' < out | grep -o 'For [A-Z][^:]*, who ' | cut -c5- > toasts
+[ "$(grep -o '[A-Z]' toasts | sort | tr -d '\n')" = ABCDEFGHIJKLMNOPQRSTUVWXYZ ]
+[ "$(wc -l < toasts)" -eq 23 ]
 [ "$(awk 'length > 76' out)" = '' ]
 
 # The afternoon ended by itself, before the last line was read.
