@@ -143,6 +143,10 @@ finds nobody.
   from long ago is stranger than today's journey.
 - A slide reports exactly the raindrops that it brought to the sill. A farewell's list of tributes
   has one for each raindrop, with the rarest of its own memories, by the same rule.
+- A merged drop's toasts name everyone inside it exactly once, and nobody else. Each is toasted for the
+  place in its own tribute, with the feeling that it had there, and no two toasts are for the same place
+  and feeling. The farewell has a paragraph for each toast. That proof stops before a toast is put
+  into words.
 - The puddle's last word is made from all of the rain, after just the command that leaves it all on
   the sill. It tells the memory that the most share, with a counting word that fits. No other command
   but `quit` ends the afternoon.
@@ -181,6 +185,8 @@ finds nobody.
 - **Turning those facts into sentences,** including the spelling of numbers, what follows an answer's
   first sentence, and the words of an answer about a raindrop. src/listener.tests reads the words back
   and checks them against the raindrops, for drops of every size.
+- **The rest of a toast:** its words, its position, its wish and the order of its names. They're checked
+  against a plain model, for drops of every size.
 - **The rest of a question:** splitting it into words, dropping its marks and its little words,
   which words stand for which place or raindrop, including plurals, that each thing belongs to one
   story, putting a raindrop before a feeling, when a life story is told, the order in which the whole

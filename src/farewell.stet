@@ -33,6 +33,33 @@ data Toast { names: List<Name>, place: Place, feeling: Feeling, wish: Text }
 
 // Those who felt differently about a place don't share, since a toast says what they thought of it.
 fn toasts(members: [Raindrop]) -> List<Toast> {
+  // Everyone inside is named once, and nobody else is.
+  claim every name: Name {
+    result.sum(toast => toast.names.count_of(name)) == members.count(member => member.name == name)
+  }
+
+  // Nobody is toasted for a memory that it doesn't have, or an opinion that it didn't hold.
+  claim every toast in result {
+    every name in toast.names {
+      any member in members {
+        member.name == name and member.memories.get(toast.place) == toast.feeling
+      }
+    }
+  }
+
+  // Each is still remembered by its own tribute, and no toast is empty or repeats another.
+  claim every toast in result {
+    toast.names.size > 0 and every name in toast.names {
+      tributes(members).has(Tribute { name, place: toast.place, feeling: toast.feeling })
+    }
+  }
+
+  claim every at, toast in result {
+    every earlier in result[..at] {
+      earlier.place != toast.place or earlier.feeling != toast.feeling
+    }
+  }
+
   honoured = tributes(members)
   var raised = List<Toast>()
   for at, tribute in honoured {
@@ -56,6 +83,10 @@ fn Toast.words(self) -> Text {
 
 pub fn speech(members: [Raindrop]) -> List<Text> {
   require members.size > 0
+  claim if members.size > 1 {
+    result.size == toasts(members).size + 3
+      and every at, toast in toasts(members) { result[at + 1] == toast.words() }
+  }
 
   if tributes(members) is [only] {
     return [
