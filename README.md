@@ -125,66 +125,67 @@ finds nobody.
 - If it stands for nobody, the line is refused, as it would be for a name that isn't on the glass.
 
 ## What's proved
+The proofs cover what happens on the glass, and which facts a drop chooses to tell. Reading what you
+type, and putting those facts into words, are only tested, except where a rule below says more.
+
 **Counting**
 - The choice of all, most, half, both, neither, none or a number fits the count of raindrops exactly.
-  For a place, that count is of those who remember it, and each opinion is credited to exactly
-  those who hold it. That proof stops before the sentence is put together.
-- For a feeling, the count is of those who ever had it, each counted once. This proof reaches the
-  sentence: it says all, most, half, both, neither or none exactly when that's true.
+- For a place, the count is of those who remember it. Each opinion is credited to exactly those who
+  hold it.
+- For a feeling, the count is of those who ever had it, each counted once. Here the sentence itself is
+  proved to say all, most, half, both, neither or none exactly when that's true.
 
 **Merging**
-- A merged drop holds just the raindrops that the two held, with none lost or doubled. No landing,
-  merge or slide changes a memory, splits a drop or brings one back from the sill.
+- A merged drop holds just the raindrops that the two held, with none lost or doubled.
+- No landing, merge or slide changes a memory, splits a drop or brings one back from the sill.
 - The same raindrops make the very same drop, whatever order they joined in.
 
 **Stories and farewells**
-- An autobiography's outline has each remembered place once and no others. It ends with the one that
-  the fewest share, and in a tie with the stranger, which is the later in src/places.stet. Anything
-  from long ago is stranger than today's journey.
-- A slide reports exactly the raindrops that it brought to the sill. A farewell's list of tributes
-  has one for each raindrop, with the rarest of its own memories, by the same rule.
-- A merged drop's toasts name everyone inside it exactly once, and nobody else. Each is toasted for the
-  place in its own tribute, with the feeling that it had there, and no two toasts are for the same place
-  and feeling. The farewell has a paragraph for each toast. That proof stops before a toast is put
-  into words.
-- The puddle's last word is made from all of the rain, after just the command that leaves it all on
-  the sill. It tells the memory that the most share, with a counting word that fits. No other command
-  but `quit` ends the afternoon.
+- The places chosen for a life story are just those that the drop remembers, once each, with the rarest
+  last. The rarest is the one that the fewest inside share. In a tie it's the stranger, which is the
+  later in src/places.stet. Anything from long ago is stranger than today's journey.
+- A merged drop's toasts name everyone inside it exactly once, and nobody else. Each toast gets a
+  paragraph of the farewell.
+- Each raindrop is remembered for the rarest of its own memories, with the feeling that it had there.
+  No two toasts in a farewell are for the same place and feeling.
+- When a drop slides off the glass, exactly its raindrops are counted as reaching the sill. That they
+  then get one farewell is only tested.
+- The puddle's last word is made as soon as all the rain is on the sill, and never sooner. It tells the
+  memory that the most raindrops share, with a counting word that fits.
+- Before then, no command but `quit` ends the afternoon.
 
-**Who and them,** once a description is read
-- `who` finds exactly the raindrops on the glass that fit every part, once each, however they have
-  merged. It moves nothing, and is refused only for a name that's overhead. Those that a nudge would
-  bring are exactly the others in their drops. That proof stops before the sentence is put together.
+**Who and them**
+- `who` finds exactly the raindrops on the glass that fit every part of the description, once each,
+  however they have merged. Those that a nudge would bring are exactly the others in their drops.
+- `who` moves nothing. A description that's understood is refused only for a name that's overhead.
 - "Them" is then those who were found. After any other command it has gained nobody, and has lost just
   those on the sill.
 - If "them" stands for anybody, `nudge them` leaves one drop of exactly them and those that a nudge
   would bring.
 
 **Refusals**
-- A line that's refused, because it isn't understood or names somebody who isn't there, changes
-  nothing, not even "them". No time passes, and the afternoon goes on.
+- A line that's refused changes nothing, not even "them". No time passes, and the afternoon goes on.
+  That a mistaken nudge does get refused is only tested.
 
-**Questions,** once they're split into words, less little ones such as "the"
-- The topic is never a place that none of the words names. If any of them names a place, the topic is
-  the first that's named, whatever the other words are.
-- A list of those who are asked runs to the last name that follows an "and", and never past a word
-  that isn't a name. "Them" counts as one. Without such a list, just the first word says who is asked.
-- A line is a question just if it begins with `ask` or `interview`, leaving aside any "and". Those who
-  are asked come straight after that, and the topic is sought in all the words after them, in order,
-  with only "and" left out.
-- A question that has a topic gets one answer from each drop that was named, in the order first named,
-  made from that drop and the topic that was found. Being asked with others only adds a label. It's
-  refused only if one of them isn't on the glass, if "them" is nobody, or if it's about a raindrop
-  that hasn't landed, and then nobody answers. Life stories are made from the drops that were named
-  too, once each.
+**Questions,** once the line is split into words, less little ones such as "the"
+- Only a line that begins with `ask` or `interview`, leaving aside any "and", is taken for a question.
+- The word after that verb says who is asked. If it begins a list of names, the list runs to the last
+  name that follows an "and", and never past a word that isn't a name. "Them" counts as a name.
+- The topic is sought in all the words after those who are asked. If any of them names a place, the
+  topic is the first such place. It's never a place that none of them names.
+- If you name the drops to ask, and give a topic, each answers once about that topic, in the order first
+  named. Being asked with others only adds a label. Life stories are told once for each drop too.
+- Such a question is refused only if one of those asked isn't on the glass, if "them" is nobody, or if
+  it's about a raindrop that hasn't landed. Then nobody answers.
 - At a question to the whole window, each drop that knows of the topic answers once, for itself, and
   no other does.
 - An answer about a place or a feeling opens with that drop's sentence for that place or feeling.
 
 ## What's only tested
-- **Turning those facts into sentences,** including the spelling of numbers, what follows an answer's
-  first sentence, and the words of an answer about a raindrop. src/listener.tests reads the words back
-  and checks them against the raindrops, for drops of every size.
+- **Turning those facts into sentences,** including that a life story tells each place once and the rarest
+  last, the spelling of numbers, what follows an answer's first sentence, and the words of an answer
+  about a raindrop. src/listener.tests reads the words back and checks them against the raindrops, for
+  drops of every size.
 - **The rest of a toast:** its words, its position, its wish and the order of its names. They're checked
   against a plain model, for drops of every size.
 - **The rest of a question:** splitting it into words, dropping its marks and its little words,
