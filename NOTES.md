@@ -1,13 +1,5 @@
 # Notes
 
-## Open question
-Should raindrops that are remembered for the same place, but felt differently about it, share a toast?
-The ticket on toasts gives them all the first one's, but a toast also says what they thought. In
-afternoon 4 it would say that Ada and Cleo "dared not look down" from the mill wheel, when Cleo took
-pride in the bread. That breaks rule 2, so for now only those who felt alike share, and a place can
-have up to three toasts. One toast for them all would need new words, with the opinions side by side,
-and a wish that suits them all.
-
 ## Rules that must always hold
 1. When a drop says all, most, half, both, neither, none or a number, that's exactly true of the
    raindrops inside it.

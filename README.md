@@ -47,8 +47,8 @@ afternoon 7, `nudge ada bram dot gus` and then `nudge ada down` gets, among othe
     slowly cold: we can almost remember it ourselves.
 
 A shared toast lists all of its names alphabetically, and comes at the first one's turn. Those who felt
-differently about the place don't share, since a toast says what they thought of it. Nor do drops that
-reach the sill separately.
+differently about the place don't share, since a toast says what they thought of it, so a place can have
+up to three. Nor do drops share if they reach the sill separately.
 
 ## Asking questions
 You can ask in your own words, as in `ask ada did you love the sea?`. One rule finds the topic, for a
