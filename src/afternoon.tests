@@ -975,3 +975,19 @@ test "help shows who, them and asking several drops, by lines that work" {
     expect shown.contains(line) and afternoon.say(line).contains("Bram")
   }
 }
+
+test "two nudges on one line don't make one drop" {
+  var afternoon = Afternoon(4)
+  _ = afternoon.say("who remembers the mill")
+  before = copy afternoon
+  line = each(
+    "nudge ada to bram and cleo to dot",
+    "nudge ada with bram, cleo into dot",
+    "nudge ada to bram to cleo",
+    "nudge ada to bram to zed",
+  )
+  expect afternoon.say(line)
+    == "One nudge at a time. Try: nudge ada to bram, or: nudge ada bram cleo"
+  expect afternoon == before
+  expect afternoon.say("nudge ada and bram to cleo").starts_with("Ada, Bram and Cleo tremble")
+}
