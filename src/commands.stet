@@ -28,6 +28,7 @@ pub table Misheard | advice: Str {
   topic            | "That means nothing to a raindrop. Type topics to see what does."
   who              | "Who what? Try: who loved the sea, or: who agrees with ada"
   nudge            | "Nudge whom, and where? Try: nudge ada to bram, or: nudge ada down"
+  several_nudges   | "One nudge at a time. Try: nudge ada to bram, or: nudge ada bram cleo"
   wait             | "To let time pass, type wait by itself."
   quit             | "To draw the curtain, type quit by itself."
 }
@@ -66,6 +67,11 @@ pub fn parse(line: [u8]) -> Command {
     }
   }
 
+  // No line joins drops if it has more than one joining word, wherever they stand.
+  claim if succeeds and result is :merge(_) {
+    all_words(line).count(word => word is "to" | "into" | "toward" | "towards" | "with") <= 1
+  }
+
   typed = words_of(line)
   if as_question(typed) is some(question) { return parse_question(question) }
   if line.trim().is_empty() { return :wait }
@@ -90,16 +96,23 @@ fn stands_alone(verb: Str, line: [u8]) -> Bool {
   line.utf8_lossy().char_list().count(c => unicode.is_letter(c) or unicode.is_digit(c)) == verb.size
 }
 
-fn words_of(line: [u8]) -> List<Text> {
+fn words_of(line: [u8]) -> List<Text> { without_little(all_words(line)) }
+
+fn all_words(line: [u8]) -> List<Text> {
   text = line.utf8_lossy().lower_ascii().replace(",", " ")
   if text.trim() == "?" { return ["?"] }
 
   var words = List<Text>()
   for typed in text.words() {
     word = typed.trim_chars(punctuation)
-    if not word.is_empty() and not little_words.has(word) { words.push(word) }
+    if not word.is_empty() { words.push(word) }
   }
 
+  words
+}
+
+fn without_little(take words: List<Text>) -> List<Text> {
+  words.retain(word => not little_words.has(word))
   words
 }
 
@@ -151,11 +164,7 @@ fn as_question(typed: [Text]) -> Question? {
   }
 }
 
-fn unmarked(typed: Text) -> List<Text> {
-  var words = bare_words([typed])
-  words.retain(word => not little_words.has(word))
-  words
-}
+fn unmarked(typed: Text) -> List<Text> { without_little(bare_words([typed])) }
 
 fn first_unmarked(typed: [Text]) -> Text? {
   claim result == typed.flat_map(word => unmarked(word)).first_where(word => word != "and")

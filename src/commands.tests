@@ -263,6 +263,35 @@ test "a nudge takes everyone that it names, or is refused" (
   }
 }
 
+test "a nudge is refused for a second joining word, wherever it stands, unless it goes down" (
+  pair: (Name, Name),
+  others: List<Name>,
+  joinings: List<(u8, u8)>,
+) {
+  forms: List<Text> = ["to", "into", "toward", "towards", "with", "TO the", "(with),", "and into"]
+  names = [pair.0, pair.1] + others
+  nudges: List<(List<Text>, Command)> = [
+    (names.map(name => name.title()), :merge(names.map(name => Party.name(name)))),
+    (["them"], :merge([:them])),
+    (["them", "down"], :send_down(:them)),
+    ([pair.0.title(), "down", "sill"], :send_down(:name(pair.0))),
+  ]
+
+  for (rest, meant) in nudges {
+    for verb in ["nudge", "merge"] {
+      var words = [copy verb] + rest
+      for earlier, (form, gap) in joinings {
+        words.insert(gap % (words.size + 1), forms[form % forms.size])
+        if earlier == 0 or meant is :send_down(_) {
+          expect parse(words.join(" ")) == meant
+        } else {
+          expect parse(words.join(" ")) fails :several_nudges
+        }
+      }
+    }
+  }
+}
+
 // Neither can be undone, so the line mustn't be able to mean anything else.
 test "a line quits or waits only if its verb is all of its letters and digits" (drawn: Text) {
   signs = "{marks}'’ 05xé雨٣".chars.map(c => "{c}")
