@@ -13,7 +13,7 @@
 7. A drop never answers about a place that the question didn't name.
 8. A question that names a place, in the singular or the plural, is answered about that place,
    whatever other words come with it. If it names several, the first counts.
-9. A line that's refused changes nothing: no time passes, and the afternoon goes on.
+9. A line that's refused changes nothing, not even "them": no time passes, and the afternoon goes on.
 10. A drop that's asked along with others says just what it would say if it were asked alone, and
     says it once.
 11. `who` finds exactly the raindrops on the glass that fit, once each, however they have merged. It
@@ -24,6 +24,7 @@
     replaces them, and no landing or merge adds anybody.
 14. Everyone inside a drop is named in exactly one of its toasts, and nobody else is. A raindrop that's
     alone speaks for itself, with no toast.
+15. A nudge with more than one joining word never joins drops, unless it's a nudge down.
 
 ## Other rules
 - Seven raindrops are on the glass at the start. Only `wait` passes time, and each lands two more.
@@ -35,6 +36,9 @@
 - Any drops can be nudged together, however far apart. They meet at the lowest, and disturb no others.
 - A nudge that names a raindrop that isn't on the glass moves nothing. Nor does one with a word that
   isn't understood, such as "ada+bram". Spaces or commas separate its names.
+- A nudge that isn't understood gets "Nudge whom", however many joining words it has. Otherwise two of
+  them get "One nudge at a time", even side by side or before the verb, and even if those named are one
+  drop already.
 - Just one name, or "them" alone, can be nudged down, so `nudge them and ada down` is refused.
 - While it rains, a heavy drop slides two rows at each wait. A drop merges with any that it slides
   or lands on, and doesn't tell its story then unless it's asked.

@@ -35,6 +35,11 @@ In afternoon 4, `nudge ada bram cleo` makes a drop that says, among other things
 
 A drop answers to any name inside it, or just the initial, as in `nudge a b c`.
 
+Joining can't be undone, so a nudge that would join drops is refused if it has more than one joining
+word: to, into, toward, towards or with. That comes before any refusal for an absent name.
+`nudge ada to bram and cleo to dot` and `nudge ada to bram to cleo` are refused, but
+`nudge ada and bram to cleo` joins all three. A nudge down may have any number.
+
 `wait` (or `w`) and `quit` (or `exit`) can't be undone, so they act only if no other letter or digit
 is on the line. `Quit!` quits, but `quit it, ada` and `wait 5` are refused.
 

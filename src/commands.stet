@@ -37,7 +37,8 @@ pub table Misheard | advice: Str {
 data Question { asked: List<Text>, phrase: List<Text> }
 
 const punctuation = ascii_set(".?!\"'()")
-const little_words: List<Text> = ["into", "the", "to", "toward", "towards", "with"]
+const joining_words: List<Text> = ["into", "to", "toward", "towards", "with"]
+const little_words: List<Text> = joining_words + ["the"]
 
 pub fn parse(line: [u8]) -> Command {
   spec heard = as_question(words_of(line))
@@ -85,7 +86,7 @@ pub fn parse(line: [u8]) -> Command {
     "help" | "?" => :help
     "topics" => :topics
     "quit" | "exit" => if stands_alone(verb, line) { :quit } else { fail Misheard.quit }
-    "nudge" | "merge" => parse_nudge(rest)
+    "nudge" | "merge" => parse_nudge(rest, all_words(line).count(word => joining_words.has(word)))
     _ if first_unmarked(typed) == "who" => :who(parse_description(typed))
     else => fail Misheard.verb
   }
@@ -357,14 +358,14 @@ table described_feeling(word: Str) -> Feeling? {
   else                         => none
 }
 
-fn parse_nudge(words: [Text]) -> Command {
+fn parse_nudge(words: [Text], joining_count: Int) -> Command {
   if words is [word, "down" | "sill"] | [word, "down", "sill"] {
     return :send_down(party_of(word) else fail Misheard.nudge)
   }
 
-  if words is ["them"] { return :merge([:them]) }
-
   parties = words.filter_map(word => party_of(word))
-  if parties.size < 2 or parties.size < words.size { fail Misheard.nudge }
+  is_enough = parties.size >= 2 or parties is [:them]
+  if not is_enough or parties.size < words.size { fail Misheard.nudge }
+  if joining_count > 1 { fail Misheard.several_nudges }
   :merge(parties)
 }
