@@ -991,3 +991,28 @@ test "two nudges on one line don't make one drop" {
   expect afternoon == before
   expect afternoon.say("nudge ada and bram to cleo").starts_with("Ada, Bram and Cleo tremble")
 }
+
+test "to like, enjoy or adore is to love, but only after who" {
+  var afternoon = Afternoon(4)
+  expect afternoon.say("who didn't like the sea")
+    == "You look for those who never loved the sea, and find Ada and Dot."
+  expect afternoon.say("who enjoyed the sea")
+    == "You look for those who loved the sea, and find Bram, Cleo, Eli, Fern and Gus."
+  expect afternoon.say("who adores the church")
+    == "You look for those who loved the clock, and find Cleo."
+  expect afternoon.say("ask ada what did you like?") == Misheard.topic.advice
+}
+
+test "who doesn't find those who loved what was hated, and them stays as it was" {
+  var afternoon = Afternoon(4)
+  _ = afternoon.say("who remembers the mill")
+  line = each(
+    "who hated the sea",
+    "who loved neither the sea nor the cloud",
+    "who agrees with zed but dislikes the sea",
+  )
+  expect afternoon.say(line) == "Who what? Try: who loved the sea, or: who agrees with ada"
+  expect afternoon.say("ask them about the mill")
+    == "Ada: I once turned a mill wheel, and dared not look down. "
+      + "Cleo: I once turned a mill wheel, and took pride in the bread."
+}
