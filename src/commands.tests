@@ -397,6 +397,62 @@ test "any text after who is a description, or is refused as one" (drawn: Text) {
   expect command is :who(parts) and parts.size > 0
 }
 
+type Description = List<Part> where it.size > 0
+
+// Puts a description into words, with the given word for love.
+fn described(parts: [Part], love: Str = "loved") -> Text {
+  phrases = parts.map(part => {
+    deed: Text = match part.experience {
+      :place(place) => "saw the {place.name}"
+      :feeling(feeling) => feeling.name
+      :feeling_at(feeling, place) => "{feeling.name} the {place.name}"
+      :compared(_, _, _) => Part { ..part, is_reversed: false }.echo()
+    }
+
+    "{if part.is_reversed { "never" } else { "once" }} {deed.replace("love", love)}"
+  })
+
+  phrases.join(" and ")
+}
+
+const likings: List<Text> = [
+  "like", "likes", "liked", "enjoy", "enjoys", "enjoyed", "adore", "adores", "adored",
+]
+
+const denials: List<Text> = [
+  "hate", "hates", "hated", "dislike", "dislikes", "disliked", "neither", "nor",
+]
+
+test "any description means the same with any word for love" (parts: Description) {
+  for love in likings + ["love", "loves", "loved"] {
+    expect parse("who {described(parts, love)}") == :who(parts)
+  }
+}
+
+test "hate, dislike, neither or nor refuses any description, wherever it stands" (
+  parts: Description,
+  gap: Size,
+) {
+  words = described(parts).words().map(word => copy word)
+  for at in [0, gap % words.size, words.size] {
+    for denial in denials {
+      for typed in [" {denial} ", "—{denial.upper_ascii()};", " '{denial}', "] {
+        expect parse("who {words[..at].join(" ")}{typed}{words[at..].join(" ")}") fails :who
+      }
+    }
+  }
+}
+
+test "a question passes over the opinion words that only who knows" {
+  word = each(likings + denials)
+  expect parse("ask ada about {word}") fails :topic
+  expect parse("ask ada about {word} the sea") == :ask([:name(:ada)], :place(:sea))
+}
+
+// Other opinion words are passed over.
+expect parse("who {each("loathed", "hating", "liking", "unlike", "north")} the sea")
+  == who(:place(:sea))
+
 // "Them" goes wherever a name is asked or nudged, but is never a topic.
 expect parse("ask {each("them", "Them?", "them: where to?")}") == :interview([:them])
 expect parse("ask dot and them") == :interview([:name(:dot), :them])
