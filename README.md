@@ -71,7 +71,7 @@ drop or for the whole window:
 
 The limit is that a drop spots words, and doesn't understand English. "Did you sleep well?" is about
 the well, and "anything but the sea" is about the sea. A feeling has to be spelled as it's listed, so
-"afraid" and "bored" name nothing, except after `who`.
+"afraid", "bored" and "like" name nothing, except after `who`.
 
 ### Asking several drops
 Names or initials that come straight after the verb, with "and" before the last, are all asked, as in
@@ -109,13 +109,16 @@ merged drop. It moves nothing, and passes no time. After the nudge above,
 - "Not", "never" or a word that ends in "n't" reverses its own part, once.
 - Words are spotted as in a question: others are passed over, and of two of a kind the first counts.
   Initials don't count. "Loves", "loved", "fears", "feared", "afraid", "fright" and "bored" name
-  their feelings here.
+  their feelings here. Like, enjoy and adore mean love, as do their forms in -s and -ed.
+- Hate and dislike, their forms in -s and -ed, "neither" and "nor" refuse the line, wherever they
+  stand in the description.
 - Any other part, even an empty one, refuses the line.
 
 The limit is that parts borrow nothing from each other. `who loved the sea and the cloud` finds those
 who loved the sea and remember the cloud, whatever they thought of it. For love of both, type
-`who loved the sea and loved the cloud`. A comma or an "or" divides nothing. The narrator always says
-back what was understood.
+`who loved the sea and loved the cloud`. A comma or an "or" divides nothing. Other opinion words are
+still passed over, so `who loathed the sea` finds all who remember it. And "like" is always love, so
+`who agrees with a drop like bram` is refused. The narrator always says back what was understood.
 
 ### Them
 "Them" stands for the names that the last `who` found, alphabetically, less any that are now on the

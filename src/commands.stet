@@ -321,11 +321,17 @@ fn parse_description(typed: [Text]) -> List<Part> {
   parts.map(part => parse_part(part))
 }
 
+// A description can't say these, and to pass over one could find the opposite of what was meant.
+const misleading_words: List<Text> = [
+  "hate", "hates", "hated", "dislike", "dislikes", "disliked", "neither", "nor",
+]
+
 fn parse_part(words: [Text]) -> Part {
   var stance: Stance? = none, name: Name? = none, feeling: Feeling? = none, place: Place? = none
   var is_reversed = false
   for whole in words {
     word = without_ending(whole)
+    if misleading_words.has(word) { fail Misheard.who }
     stance = stance else stance_of(word)
     name = name else Name.from_name(word)
     feeling = feeling else described_feeling(word)
@@ -352,10 +358,13 @@ table stance_of(word: Str) -> Stance? {
 
 // Only a description takes these other forms. A question needs the feeling's own name.
 table described_feeling(word: Str) -> Feeling? {
-  "love" or "loves" or "loved" => :love
+  "love" or "loves" or "loved"     => :love
+  "like" or "likes" or "liked"     => :love
+  "enjoy" or "enjoys" or "enjoyed" => :love
+  "adore" or "adores" or "adored"  => :love
   "fear" or "fears" or "feared" or "afraid" or "fright" => :fear
-  "boredom" or "bored"         => :boredom
-  else                         => none
+  "boredom" or "bored"             => :boredom
+  else                             => none
 }
 
 fn parse_nudge(words: [Text], joining_count: Int) -> Command {

@@ -325,7 +325,7 @@ fn who(experience: Experience, is_reversed: Bool = false) -> Command {
   :who([Part { experience, is_reversed }])
 }
 
-expect parse("who {each("felt love", "loves", "loved")}") == who(:feeling(:love))
+expect parse("who {each("felt love", "loves", "loved", "likes pizza")}") == who(:feeling(:love))
 
 expect parse("who {each("fear", "fears", "feared", "is afraid", "took fright")}")
   == who(:feeling(:fear))
@@ -343,7 +343,7 @@ expect parse("who disagrees or agrees with bram or ada") == who(:compared(:disag
 
 // An initial is just another word.
 expect parse("who saw a crow") == who(:place(:crow))
-expect parse("who agrees with a drop like bram") == who(:compared(:agreed, :bram, none))
+expect parse("who agrees with a drop such as bram") == who(:compared(:agreed, :bram, none))
 
 expect parse(each("Who's afraid?", "and who is afraid", "“who” is afraid")) == who(:feeling(:fear))
 expect parse(each("whoever loved the sea", "so who loved the sea")) fails :verb
@@ -363,13 +363,14 @@ test "a part that isn't one of the five kinds refuses the line" {
     "",
     "the",
     "never",
-    "likes pizza",
+    "ate pizza",
     "is ada",
     "loves ada",
     "met ada at sea",
     "loved the sea like ada",
     "agrees",
     "agrees with a",
+    "agrees with a drop like bram",
     "agrees about the sea",
     "agrees about fear",
     "agrees with ada about fear",
