@@ -1016,3 +1016,19 @@ test "who doesn't find those who loved what was hated, and them stays as it was"
     == "Ada: I once turned a mill wheel, and dared not look down. "
       + "Cleo: I once turned a mill wheel, and took pride in the bread."
 }
+
+test "nobody answers if there's a slip among those who are asked" {
+  var afternoon = Afternoon(4)
+  _ = afternoon.say("who remembers the mill")
+  before = copy afternoon
+  line = each(
+    "ask ada and brm and cleo about the sea",
+    "ask ada, brm and cleo",
+    "ask zed and brm about the sea",
+  )
+  expect afternoon.say(line)
+    == "Ask whom? Give one name from the window, as in: ask ada, or: ask ada about the sea"
+  expect afternoon == before
+  expect afternoon.say("ask ada did you and bram love the sea?")
+    == "I rose from the sea, and found it repetitive."
+}
