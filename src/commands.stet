@@ -59,8 +59,13 @@ pub fn parse(line: [u8]) -> Command {
     heard is some(question) and parse_topic(question.phrase) == topic
   }
 
-  // A question that has a topic is never refused, or taken for another command.
-  claim if heard is some(question) and parse_topic(question.phrase) returns topic {
+  // A slip among those who are asked refuses a question, whatever its topic.
+  claim if heard is not none and has_slip(words_of(line)) { fails Misheard.ask }
+
+  // Any other question that has a topic is never refused, or taken for another command.
+  claim if heard is some(question)
+      and not has_slip(words_of(line))
+      and parse_topic(question.phrase) returns topic {
     if question.asked is ["about" | "everyone" | "everybody" | "all"] {
       succeeds and result == :ask_everyone(topic)
     } else if question.asked.size > 0 and question.asked.all(word => party_of(word) is not none) {
@@ -213,6 +218,23 @@ fn end_of_asked(words: [Text]) -> Size {
   }
 
   end
+}
+
+// The word at `at` is the first to break a run of names, and an "and" puts it among them.
+spec fn is_slip(words: [Text], at: Int) -> Bool {
+  0 < at < words.size
+    and (every word in words[..at] { word == "and" or party_of(word) is not none })
+    and (any word in words[..at] { word != "and" })
+    and words[at] != "and"
+    and party_of(words[at]) is none
+    and (words[at - 1] == "and"
+      or (at + 2 < words.size and words[at + 1] == "and" and party_of(words[at + 2]) is not none))
+}
+
+spec fn has_slip(typed: [Text]) -> Bool {
+  bare = typed.flat_map(word => unmarked(word))
+  verb_at = bare.find_where(word => word != "and") else return false
+  any at in 0..bare.size { is_slip(bare[verb_at + 1..], at) }
 }
 
 // A name can be given by its initial, or as the window shows it, as in "ada+2". "ada+bram"

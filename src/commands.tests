@@ -242,6 +242,30 @@ fn Spelling.of(self, name: Name) -> Text {
   }
 }
 
+test "a list is asked whole, and refused if a name beside an and is mistyped" (
+  first: (Name, Spelling),
+  others: List<(Name, Spelling)>,
+  them_at: Size,
+) {
+  named = [first] + others
+  var parties = named.map(((name, _)) => Party.name(name))
+  var words = named.map(((name, spelling)) => spelling.of(name))
+  parties.insert(them_at % (named.size + 1), :them)
+  words.insert(them_at % (named.size + 1), "them")
+  for link in [" and ", ", AND to ", "—and—"] {
+    expect parse("ask {words.join(link)} about tea") == :ask(parties, :place(:tea))
+    for at in 1..words.size {
+      front = words[..at].join(", ")
+      back = words[at..].join(link)
+      for list in ["{front}{link}brm", "{front}{link}brm, {back}", "{front}, brm{link}{back}"] {
+        for topic in ["", "about tea", "about pizza", "where"] {
+          expect parse("ask {list} {topic}") fails :ask
+        }
+      }
+    }
+  }
+}
+
 // A nudge can't be undone, so it mustn't go ahead with only some of those that the player named.
 test "a nudge takes everyone that it names, or is refused" (
   first: (Name, Spelling),
