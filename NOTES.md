@@ -12,7 +12,8 @@
 6. Raindrops that have merged never come apart, and none vanishes from the glass except by the sill.
 7. A drop never answers about a place that the question didn't name.
 8. A question that names a place, in the singular or the plural, is answered about that place,
-   whatever other words come with it. If it names several, the first counts.
+   whatever other words come with it. If it names several, the first counts. But a slip among those
+   who are asked refuses a question, whatever its topic.
 9. A line that's refused changes nothing, not even "them": no time passes, and the afternoon goes on.
 10. A drop that's asked along with others says just what it would say if it were asked alone, and
     says it once.
@@ -62,6 +63,7 @@
 - An initial is only a topic by itself, as in `ask ada about b`.
 - Marks and little words such as "the" don't break a list of those who are asked, and it needs no
   commas. It ends at the last name that follows an "and", so `ask ada and bram cleo` is about Cleo.
+- An "and" before the first name is passed over, so `ask and ada and brm` has a slip too.
 - A question with no topic is refused for that, even if someone who is asked isn't on the glass. If
   the topic is overhead and someone who is asked is absent too, the reply is about the one who's asked.
 - In a part of a `who`, agreeing and disagreeing are two of a kind, so the first counts. A second name

@@ -85,6 +85,14 @@ Names or initials that come straight after the verb, with "and" before the last,
 - If all the names are in one drop, it replies as if it were asked alone.
 - If one of those asked isn't on the glass, nobody answers, and the narrator says where the first such
   raindrop is.
+- When a question begins with a name, an initial or "them", take its first word that's none of those,
+  nor "and". It's a *slip* if it comes straight after "and", or straight before "and" and one of those.
+  Marks and little words such as "the" are passed over.
+- A slip gets "Ask whom?" before any other refusal, and nobody answers, whatever the topic. So
+  `ask ada and brm about the sea`, `ask ada, brm and cleo` and even `ask ada and the sea` are refused.
+
+The limit is that other slips go unnoticed. At `ask ada, brm, cleo and dot about the sea`, Ada alone
+answers.
 
 ## Finding who felt alike
 `who` finds the raindrops on the glass that fit a description, each by its own memories, even inside a

@@ -608,7 +608,9 @@ fn Afternoon.expected_of_several(edit self, names: [Name], question: Str) -> Tex
   }
 
   spots = names.map(name => @spot_of(name))
-  is_refused = replies[0] == Misheard.topic.advice or replies[0].ends_with("somewhere overhead.")
+  is_refused = replies[0] == Misheard.ask.advice
+    or replies[0] == Misheard.topic.advice
+    or replies[0].ends_with("somewhere overhead.")
   if is_refused or spots.all(spot => spot == spots[0]) { return replies[0] }
 
   is_story = question is "" | "?" | " where have you been"

@@ -34,7 +34,7 @@ pub table Misheard | advice: Str {
 }
 
 // The words after a question's verb: those that say who is asked, and then the rest.
-data Question { asked: List<Text>, phrase: List<Text> }
+data Question { asked: List<Text>, phrase: List<Text>, has_slip: Bool }
 
 const punctuation = ascii_set(".?!\"'()")
 const joining_words: List<Text> = ["into", "to", "toward", "towards", "with"]
@@ -146,6 +146,7 @@ spec fn is_parted(typed: [Text], question: Question) -> Bool {
 fn as_question(typed: [Text]) -> Question? {
   claim (result is not none) == (first_unmarked(typed) is some("ask" | "interview"))
   claim if result is some(question) { is_parted(typed, question) }
+  claim if result is some(question) { question.has_slip == has_slip(typed) }
 
   verb = try first_unmarked(typed)
   if verb is not "ask" | "interview" { return none }
@@ -167,6 +168,7 @@ fn as_question(typed: [Text]) -> Question? {
   Question {
     asked: without_and(bare[start..end]),
     phrase: without_and(front[end..] + typed[count..]),
+    has_slip: is_list_broken(bare[start..]),
   }
 }
 
@@ -234,7 +236,17 @@ spec fn is_slip(words: [Text], at: Int) -> Bool {
 spec fn has_slip(typed: [Text]) -> Bool {
   bare = typed.flat_map(word => unmarked(word))
   verb_at = bare.find_where(word => word != "and") else return false
-  any at in 0..bare.size { is_slip(bare[verb_at + 1..], at) }
+  words = bare[verb_at + 1..]
+  any at in 0..words.size { is_slip(words, at) }
+}
+
+// Whether the names after the verb stop at a word that seems to be meant as one of them.
+fn is_list_broken(words: [Text]) -> Bool {
+  claim result == any at in 0..words.size { is_slip(words, at) }
+
+  at = words.find_where(word => word != "and" and party_of(word) is none) else return false
+  if words[..at].all(word => word == "and") { return false }
+  words[at - 1] == "and" or (words[at + 1..] is ["and", next, ..] and party_of(next) is not none)
 }
 
 // A name can be given by its initial, or as the window shows it, as in "ada+2". "ada+bram"
@@ -255,6 +267,8 @@ spec fn is_put_to(question: Question, parties: [Party]) -> Bool {
 }
 
 fn parse_question(question: Question) -> Command {
+  if question.has_slip { fail Misheard.ask }
+
   match question.asked {
     [] => fail Misheard.ask
     ["about" | "everyone" | "everybody" | "all"] => :ask_everyone(parse_topic(question.phrase))

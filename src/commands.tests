@@ -97,8 +97,16 @@ expect parse("ask ada and bram {each("cleo", "c", "about c", "about cleo and dot
 expect parse("ask bram and cleo a question about tea")
   == :ask([:name(:bram), :name(:cleo)], :place(:tea))
 
-expect parse("ask ada and {each("the", "I'd like", "everyone about")} tea")
+// Any word can be a slip, even a topic.
+expect parse("ask ada and {each("the", "I'd like", "everyone about")} tea") fails :ask
+expect parse(each("ask ada tea and a whale", "ask and ada and brm about tea")) fails :ask
+
+// Only the first word that isn't a name can be one, and only beside an "and".
+expect parse("ask ada {each("brm", "brm, cleo and dot", "brm and clo", "did you and bram")} tea")
   == :ask([:name(:ada)], :place(:tea))
+
+expect parse("ask ada tea and") == :ask([:name(:ada)], :place(:tea))
+expect parse("ask and everyone about tea") == :ask_everyone(:place(:tea))
 
 expect parse(each("ask ada and", "and ask ada", "ask and ada")) == :interview([:name(:ada)])
 expect parse(each("ask ada bram and", "ask and ada bram")) == :ask([:name(:ada)], :name(:bram))
@@ -111,7 +119,14 @@ test "the topic is found wherever it stands after those who are asked" {
   for at in 0..4 {
     var words = List.filled(4, copy "so")
     words[at] = "salt"
-    expect parse("and ask {asked}{gap}{words.join(gap)}") == parse("ask {asked} about the sea")
+    line = "and ask {asked}{gap}{words.join(gap)}"
+    plain = parse("ask {asked} about the sea")
+    expect parse("and ask {asked} {words.join(gap)}") == plain
+    if gap == " and " and asked != "everyone" {
+      expect parse(line) fails :ask
+    } else {
+      expect parse(line) == plain
+    }
   }
 }
 
