@@ -1034,3 +1034,13 @@ test "nobody answers if there's a slip among those who are asked" {
   expect afternoon.say("ask ada did you and bram love the sea?")
     == "I rose from the sea, and found it repetitive."
 }
+
+test "an ampersand is an and in a question, a description or a nudge" {
+  var afternoon = Afternoon(4)
+  expect afternoon.say("ask ada & bram about the sea")
+    == "Ada: I rose from the sea, and found it repetitive. "
+      + "Bram: I rose from the sea, and loved the salt."
+  expect afternoon.say("who loved the sea & never got bored")
+    == "You look for those who loved the sea and never got bored, and find Cleo."
+  expect afternoon.say("nudge ada&bram").starts_with("Ada and Bram tremble, touch, and are one")
+}
