@@ -509,3 +509,45 @@ expect parse("{each("nudge", "merge")} them") == :merge([:them])
 expect parse("nudge ada to them") == :merge([:name(:ada), :them])
 expect parse("nudge them {each("down", "to the sill")}") == :send_down(:them)
 expect parse("nudge {each("them+ada", "them all", "them and ada down", "theme")}") fails :nudge
+
+type Reading = understood(Command) | refused(Misheard)
+
+fn reading(line: [u8]) -> Reading {
+  command = parse(line) catch e { return :refused(e) }
+  :understood(command)
+}
+
+test "in any gap after the verb, an ampersand is as good as an and" (
+  names: List<Name>,
+  topic: List<Word>,
+  parts: Description,
+  gap: Size,
+) {
+  list = names.map(name => name.title()).join(" ")
+  lines = [
+    "ask {list} them {topic.map(word => word.text()).join(" ")}",
+    "Interview: ada about b",
+    "who {described(parts)}",
+    "nudge {list} to them",
+    "and Merge! them down",
+  ]
+
+  for line in lines {
+    words = line.words().map(word => copy word)
+    start = if words[0] == "and" { 2 } else { 1 }
+    for at in [start, start + gap % (words.size - start), words.size] {
+      front = words[..at].join(" ")
+      back = words[at..].join(" ")
+      for sign in ["&", " &", "& ", " & "] {
+        expect reading("{front}{sign}{back}") == reading("{front} and {back}")
+      }
+    }
+  }
+}
+
+test "before the verb, or beside any other verb, an ampersand is only a mark" {
+  expect parse(each("& ask ada", "&ask ada")) == :interview([:name(:ada)])
+  expect parse("&who saw the sea") == who(:place(:sea))
+  expect parse("wait &") == :wait and parse("quit &") == :quit
+  expect parse(each("& nudge ada & bram", "& wait", "wait&", "&quit", "look&")) fails :verb
+}
