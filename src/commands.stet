@@ -107,7 +107,19 @@ fn words_of(line: [u8]) -> List<Text> { without_little(all_words(line)) }
 fn all_words(line: [u8]) -> List<Text> {
   text = line.utf8_lossy().lower_ascii().replace(",", " ")
   if text.trim() == "?" { return ["?"] }
+  if text.has('&') and takes_ampersands(text) { return split_at_spaces(text.replace("&", " and ")) }
+  split_at_spaces(text)
+}
 
+// "&" means "and" in a question, a description or a nudge. Only the first two allow a mark before
+// their verb.
+fn takes_ampersands(text: Str) -> Bool {
+  if first_unmarked(split_at_spaces(text)) is some("ask" | "interview" | "who") { return true }
+  (front, _) = text.cut('&')
+  without_and(without_little(split_at_spaces(front))) is ["nudge" | "merge", ..]
+}
+
+fn split_at_spaces(text: Str) -> List<Text> {
   var words = List<Text>()
   for typed in text.words() {
     word = typed.trim_chars(punctuation)

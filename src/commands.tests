@@ -130,7 +130,7 @@ test "the topic is found wherever it stands after those who are asked" {
   }
 }
 
-const marks = "!\"#$%&()*+,-./:;<=>?@[\\]^_`\{|}~“”‘«»…—¿"
+const marks = "!\"#$%()*+,-./:;<=>?@[\\]^_`\{|}~“”‘«»…—¿"
 
 test "any mark beside a word leaves its meaning alone" {
   for mark in marks.chars {
@@ -291,7 +291,7 @@ test "a nudge takes everyone that it names, or is refused" (
   names = named.map(((name, _)) => Party.name(name))
   words = named.map(((name, spelling)) => spelling.of(name))
   expect parse("nudge {words.join(" ")}") == :merge(names)
-  for mark in "{marks}'’".chars {
+  for mark in "{marks}&'’".chars {
     for at in 1..words.size {
       line = "nudge {words[..at].join(" ")}{mark}{words[at..].join(" ")}"
       merge = parse(line) catch :nudge { continue }
@@ -333,7 +333,7 @@ test "a nudge is refused for a second joining word, wherever it stands, unless i
 
 // Neither can be undone, so the line mustn't be able to mean anything else.
 test "a line quits or waits only if its verb is all of its letters and digits" (drawn: Text) {
-  signs = "{marks}'’ 05xé雨٣".chars.map(c => "{c}")
+  signs = "{marks}&'’ 05xé雨٣".chars.map(c => "{c}")
   for extra in [drawn] + signs + little_words + ["and", "wait", "quit"] {
     for verb in ["quit", "Exit", "WAIT", "w"] {
       for line in ["{verb} {extra}", "{verb}{extra}", "{verb},{extra}!", "{extra} {verb}"] {
