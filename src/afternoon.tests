@@ -1044,3 +1044,12 @@ test "an ampersand is an and in a question, a description or a nudge" {
     == "You look for those who loved the sea and never got bored, and find Cleo."
   expect afternoon.say("nudge ada&bram").starts_with("Ada and Bram tremble, touch, and are one")
 }
+
+test "no kind of apostrophe loses a not" {
+  var afternoon = Afternoon(4)
+  expect afternoon.say("who didn{each("´", "‘", "ʼ")}t love the sea")
+    == "You look for those who never loved the sea, and find Ada and Dot."
+  expect afternoon.say("who wasn`t afraid")
+    == "You look for those who never took fright, and find Fern."
+  expect afternoon.say("ask ada about ‘the sea’") == "I rose from the sea, and found it repetitive."
+}
