@@ -551,3 +551,25 @@ test "before the verb, or beside any other verb, an ampersand is only a mark" {
   expect parse("wait &") == :wait and parse("quit &") == :quit
   expect parse(each("& nudge ada & bram", "& wait", "wait&", "&quit", "look&")) fails :verb
 }
+
+test "anywhere in a question or a description, each odd apostrophe is read as ’ is" (
+  topic: List<Word>,
+  parts: Description,
+  gap: Size,
+) {
+  drawn = ["ask ada {topic.map(word => word.text()).join(" ")}", "who {described(parts)}"]
+  var cuts = drawn.map(line => (line, gap % (line.size + 1)))
+  for line in ["who wasnt afraid", "ask adas and id about the seas", "ask ada about b+2"] {
+    for at in 0..=line.size { cuts.push((line, at)) }
+  }
+
+  for (line, at) in cuts {
+    for mark in "´‘ʼ`".chars {
+      expect reading("{line[..at]}{mark}{line[at..]}") == reading("{line[..at]}’{line[at..]}")
+    }
+  }
+}
+
+// Elsewhere ʼ is a letter, as Unicode has it.
+expect parse("wait ʼ") fails :wait
+expect parse("nudge ada+2ʼ bram") fails :nudge
