@@ -35,6 +35,7 @@ In afternoon 4, `nudge ada bram cleo` makes a drop that says, among other things
 
 A drop answers to any name inside it, or just the initial, as in `nudge a b c`. After the verb of a
 question, a `who` or a nudge, "&" is the word "and", with or without spaces, as in `nudge ada&bram`.
+In a question or a description, ’, ´, ‘, ʼ and the backtick are all apostrophes.
 
 Joining can't be undone, so a nudge that would join drops is refused if it has more than one joining
 word: to, into, toward, towards or with. That comes before any refusal for an absent name.

@@ -330,7 +330,8 @@ fn parse_topic(phrase: [Text]) -> Topic {
   }
 
   // An initial only counts by itself, or "a pizza" would be Ada.
-  if phrase.filter(word => word != "about") is [word] and name_of(word) is some(name) {
+  if phrase.filter(word => word != "about") is [word]
+      and name_of(with_plain_apostrophes(word)) is some(name) {
     return :name(name)
   }
 
@@ -345,11 +346,21 @@ fn bare_words(phrase: [Text]) -> List<Text> { split_at_marks(phrase, word => wit
 fn whole_words(phrase: [Text]) -> List<Text> { split_at_marks(phrase, word => copy word) }
 
 fn split_at_marks(phrase: [Text], spelled: fn(Str) -> Text) -> List<Text> {
-  text = phrase.join(" ").replace("’", "'")
+  text = with_plain_apostrophes(phrase.join(" "))
   parts = unicode.split_where(text, c => c != '\'' and not unicode.is_letter(c))
   var words = parts.map(part => spelled(part.trim_chars("'")))
   words.retain(word => not word.is_empty())
   words
+}
+
+// This has to come before any test for letters, since Unicode counts ʼ as one.
+fn with_plain_apostrophes(text: Str) -> Text {
+  var plain = ""
+  for c in text.chars {
+    plain.push_char(if c is '’' | '´' | '‘' | 'ʼ' | '`' { '\'' } else { c })
+  }
+
+  plain
 }
 
 // "The sea's" names a place. "O'clock" and "I'd" stay whole, so that neither leaves an initial.

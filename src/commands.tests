@@ -130,7 +130,8 @@ test "the topic is found wherever it stands after those who are asked" {
   }
 }
 
-const marks = "!\"#$%()*+,-./:;<=>?@[\\]^_`\{|}~“”‘«»…—¿"
+const marks = "!\"#$%()*+,-./:;<=>?@[\\]^_\{|}~“”«»…—¿"
+const apostrophes = "'’´‘ʼ`"
 
 test "any mark beside a word leaves its meaning alone" {
   for mark in marks.chars {
@@ -156,7 +157,7 @@ test "a mark in any gap of a question is as good as a space" {
 }
 
 test "whoever is asked may have an ending, but the start of a contraction is no initial" {
-  mark = each("'", "’")
+  mark = each(apostrophes.char_list())
   expect parse("ask Ada{mark}s drop about tea") == :ask([:name(:ada)], :place(:tea))
   expect parse("ask everyone{mark}s opinion of tea") == :ask_everyone(:place(:tea))
   expect parse("ask I{mark}d like to hear about tea") fails :ask
@@ -164,7 +165,7 @@ test "whoever is asked may have an ending, but the start of a contraction is no 
 }
 
 test "an apostrophe may quote a word or end it, but what follows one names nothing" {
-  mark = each("'", "’")
+  mark = each(apostrophes.char_list())
   expect parse("ask ada about the sea{mark}s mood") == :ask([:name(:ada)], :place(:sea))
   expect parse("ask ada about {mark}tea{mark};") == :ask([:name(:ada)], :place(:tea))
   expect parse("ask ada where{mark}d you go") == :interview([:name(:ada)])
@@ -291,7 +292,7 @@ test "a nudge takes everyone that it names, or is refused" (
   names = named.map(((name, _)) => Party.name(name))
   words = named.map(((name, spelling)) => spelling.of(name))
   expect parse("nudge {words.join(" ")}") == :merge(names)
-  for mark in "{marks}&'’".chars {
+  for mark in "{marks}&{apostrophes}".chars {
     for at in 1..words.size {
       line = "nudge {words[..at].join(" ")}{mark}{words[at..].join(" ")}"
       merge = parse(line) catch :nudge { continue }
@@ -333,7 +334,7 @@ test "a nudge is refused for a second joining word, wherever it stands, unless i
 
 // Neither can be undone, so the line mustn't be able to mean anything else.
 test "a line quits or waits only if its verb is all of its letters and digits" (drawn: Text) {
-  signs = "{marks}&'’ 05xé雨٣".chars.map(c => "{c}")
+  signs = "{marks}&{apostrophes} 05xé雨٣".chars.map(c => "{c}")
   for extra in [drawn] + signs + little_words + ["and", "wait", "quit"] {
     for verb in ["quit", "Exit", "WAIT", "w"] {
       for line in ["{verb} {extra}", "{verb}{extra}", "{verb},{extra}!", "{extra} {verb}"] {
