@@ -1,5 +1,5 @@
 // Returns the reply to a line, without its layout.
-fn Afternoon.say(edit self, line: Str) -> Text {
+fn Afternoon.say(edit self, line: [u8]) -> Text {
   printed = @respond(line).lines.join(" ")
   printed.words().list().join(" ")
 }
@@ -536,6 +536,19 @@ test "a remark that begins with wait lets no time pass" {
     == "To let time pass, type wait by itself."
   expect afternoon == Afternoon(4)
   expect afternoon.say("wait...").starts_with("Hob blows in sideways. Ivy taps on the glass")
+}
+
+test "a sign for a number, or a byte that isn't UTF-8, keeps wait and quit from acting" {
+  var afternoon = Afternoon(4)
+  for line in ["wait ½", "wait ²"] {
+    expect afternoon.say(line) == "To let time pass, type wait by itself."
+  }
+
+  for line in [copy "quit Ⅳ".bytes, concat(["quit ", [0xe9]])] {
+    expect afternoon.say(line) == "To draw the curtain, type quit by itself."
+  }
+
+  expect afternoon == Afternoon(4)
 }
 
 test "a plural or a singular doesn't hide a place" {
