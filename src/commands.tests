@@ -361,6 +361,32 @@ test "marks beside quit or wait are let pass, and anything more is refused" {
   }
 }
 
+fn expect_refused_beside_verbs(extra: [u8]) {
+  for verb in ["quit ", "exit "] { expect parse(concat([verb, extra])) fails :quit }
+  for verb in ["wait ", "w "] { expect parse(concat([verb, extra])) fails :wait }
+}
+
+test "each of Unicode's signs for a number is refused beside quit or wait" {
+  ranges = unicode.category_ranges("N") else panic("N is Unicode's category of numbers")
+  for range in ranges.chunks(2) {
+    for code in range[0]..=range[1] {
+      sign = Char.of(u32(code)) else panic("a number is a character")
+      expect_refused_beside_verbs("{sign}")
+    }
+  }
+}
+
+test "any bytes that aren't UTF-8 are refused beside quit or wait" (drawn: List<u8>) {
+  for byte in 0x80..=0xff {
+    for extra in [drawn + [u8(byte)], concat(["… ", [u8(byte)], "!"])] {
+      if extra.utf8() is none { expect_refused_beside_verbs(extra) }
+    }
+  }
+}
+
+// The sign that stands in for such bytes is itself only a mark.
+expect parse("wait \u{fffd}") == :wait
+
 fn who(experience: Experience, is_reversed: Bool = false) -> Command {
   :who([Part { experience, is_reversed }])
 }
