@@ -71,3 +71,5 @@
 - A reversed part doesn't find the raindrop that it names either, so Ada isn't among those
   `who never disagreed with ada`. One that has no place in common with her is.
 - Marks and endings beside `who` are let pass as they are beside `ask`, as in `who's afraid?`.
+- Beside `wait` and `quit`, a sign for a number is one that Unicode classes as a number. Symbols such as
+  %, ∞ and 💯 are only marks.

@@ -43,7 +43,8 @@ word: to, into, toward, towards or with. That comes before any refusal for an ab
 `nudge ada and bram to cleo` joins all three. A nudge down may have any number.
 
 `wait` (or `w`) and `quit` (or `exit`) can't be undone, so they act only if no other letter or digit
-is on the line. `Quit!` quits, but `quit it, ada` and `wait 5` are refused.
+is on the line. `Quit!` quits, but `quit it, ada` and `wait 5` are refused. Any sign for a number, such
+as ½, ² or Ⅳ, and any byte that isn't UTF-8, counts as a letter or digit does.
 
 ## Farewells
 At the sill, a merged drop toasts everyone inside it, each for the rarest of its own memories.

@@ -97,9 +97,15 @@ pub fn parse(line: [u8]) -> Command {
   }
 }
 
-// Whether a line has no letter or digit but its verb's. Even a little word counts here.
+// Whether a line has no letter or number but its verb's. Even a little word counts here, and so
+// does a byte that isn't UTF-8, since it may be a letter in another encoding.
 fn stands_alone(verb: Str, line: [u8]) -> Bool {
-  line.utf8_lossy().char_list().count(c => unicode.is_letter(c) or unicode.is_digit(c)) == verb.size
+  text = line.utf8() else return false
+  text.char_list().count(c => unicode.is_letter(c) or is_number(c)) == verb.size
+}
+
+fn is_number(c: Char) -> Bool {
+  unicode.category(c) is :decimal_number | :letter_number | :other_number
 }
 
 fn words_of(line: [u8]) -> List<Text> { without_little(all_words(line)) }
