@@ -38,6 +38,19 @@ tr '\n' ' ' < out > unwrapped
 expect_text unwrapped 'agreed with Ada and never took fright, and find Fern.'
 [ "$(grep 'I rose from the sea' out | cut -d: -f1 | tr -d ' \n')" = FernCleo ]
 
+# Huge lines that are refused for their last words, and a Latin-1 letter beside quit.
+{
+  printf 'nudge to '; yes 'a&b&' | head -n 100000 | tr -d '\n'; echo 'cleo to dot'
+  printf 'ask '; yes 'a&b&' | head -n 100000 | tr -d '\n'; echo 'brm about the sea'
+  printf 'who '; yes 'didn´t like the sea &' | head -n 100000 | tr -d '\n'; echo 'hated the mill'
+  printf 'quit \351\nask ada\n'
+} | "$PROGRAM" --seed 4 > out
+expect_text out 'One nudge at a time.'
+expect_text out 'Ask whom?'
+expect_text out 'Who what?'
+expect_text out 'To draw the curtain, type quit by itself.'
+expect_text out 'I am Ada.'
+
 # The largest drop there can be: all of the afternoon's rain.
 {
   yes wait | head -n 10
