@@ -184,18 +184,21 @@ type, and putting those facts into words, are only tested, except where a rule b
 
 **Refusals**
 - A line that's refused changes nothing, not even "them". No time passes, and the afternoon goes on.
-  That a mistaken nudge does get refused is only tested.
+- Once it's split into words, a line with more than one joining word is never taken for a nudge that
+  joins drops, though it may be a nudge down. No command but a nudge or a wait moves or joins any.
+  Which refusal it gets, and that other mistaken nudges are refused, are only tested.
 
 **Questions,** once the line is split into words, less little ones such as "the"
 - Only a line that begins with `ask` or `interview`, leaving aside any "and", is taken for a question.
 - The word after that verb says who is asked. If it begins a list of names, the list runs to the last
   name that follows an "and", and never past a word that isn't a name. "Them" counts as a name.
+- A question with a slip is refused with "Ask whom?", whatever its topic.
 - The topic is sought in all the words after those who are asked. If any of them names a place, the
   topic is the first such place. It's never a place that none of them names.
 - If you name the drops to ask, and give a topic, each answers once about that topic, in the order first
   named. Being asked with others only adds a label. Life stories are told once for each drop too.
-- Such a question is refused only if one of those asked isn't on the glass, if "them" is nobody, or if
-  it's about a raindrop that hasn't landed. Then nobody answers.
+- Such a question is refused only if it has a slip, if one of those asked isn't on the glass, if "them"
+  is nobody, or if it's about a raindrop that hasn't landed. Then nobody answers.
 - At a question to the whole window, each drop that knows of the topic answers once, for itself, and
   no other does.
 - An answer about a place or a feeling opens with that drop's sentence for that place or feeling.
@@ -207,13 +210,13 @@ type, and putting those facts into words, are only tested, except where a rule b
   drops of every size.
 - **The rest of a toast:** its words, its position, its wish and the order of its names. They're checked
   against a plain model, for drops of every size.
-- **The rest of a question:** splitting it into words, dropping its marks and its little words,
-  which words stand for which place or raindrop, including plurals, that each thing belongs to one
-  story, putting a raindrop before a feeling, when a life story is told, the order in which the whole
-  window speaks up, and that asking changes nothing.
-- **The rest of who and them:** reading a description, the narrator's reply, alphabetical order, which
-  refusal comes first, and `nudge them down`. Generated descriptions are checked against a plain model,
-  and "them" against typing the names by hand.
+- **The rest of a question:** splitting it into words, reading "&" and apostrophes, dropping its marks
+  and its little words, which words stand for which place or raindrop, including plurals, that each
+  thing belongs to one story, putting a raindrop before a feeling, when a life story is told, and the
+  order in which the whole window speaks up.
+- **The rest of who and them:** reading a description, including its opinion words, the narrator's
+  reply, alphabetical order, which refusal comes first, and `nudge them down`. Generated descriptions
+  are checked against a plain model, and "them" against typing the names by hand.
 - **The play:** reading other commands, including that `wait` and `quit` have to stand alone, which
   drops other nudges move, the weather, the narrator, the drawing, that an answer or the puddle's last
   word is printed once it's made, that the right raindrops speak after a merge or at the sill, and that

@@ -250,6 +250,9 @@ fn Afternoon.obey(edit self, command: Command, edit page: Page) {
     }
   }
 
+  // Only a nudge or a wait moves or joins drops.
+  claim if command is not :merge(_) | :send_down(_) | :wait { identical(@window, pane) }
+
   // The puddle speaks for all of the rain, as soon as it's all on the sill, and that's the end.
   claim before farewell.last_word(members) { identical(members, pane.raindrops) }
   claim if succeeds { farewell.last_word.calls.size == Int(@window.is_clear()) }

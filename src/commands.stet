@@ -73,7 +73,7 @@ pub fn parse(line: [u8]) -> Command {
     }
   }
 
-  // No line joins drops if it has more than one joining word, wherever they stand.
+  // A line with more than one joining word, wherever they stand, is never taken for a merge.
   claim if succeeds and result is :merge(_) {
     all_words(line).count(word => word is "to" | "into" | "toward" | "towards" | "with") <= 1
   }
