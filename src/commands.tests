@@ -258,12 +258,12 @@ fn Spelling.of(self, name: Name) -> Text {
   }
 }
 
+type ShortList = List<(Name, Spelling)> where 1 <= it.size <= 26
+
 test "a list is asked whole, and refused if a name beside an and is mistyped" (
-  first: (Name, Spelling),
-  others: List<(Name, Spelling)>,
+  named: ShortList,
   them_at: Size,
 ) {
-  named = [first] + others
   var parties = named.map(((name, _)) => Party.name(name))
   var words = named.map(((name, spelling)) => spelling.of(name))
   parties.insert(them_at % (named.size + 1), :them)
