@@ -97,6 +97,9 @@ expect parse("ask ada and bram {each("cleo", "c", "about c", "about cleo and dot
 expect parse("ask bram and cleo a question about tea")
   == :ask([:name(:bram), :name(:cleo)], :place(:tea))
 
+// A slip is refused before a missing topic is.
+expect parse("ask them and brm") fails :ask
+
 // Any word can be a slip, even a topic.
 expect parse("ask ada and {each("the", "I'd like", "everyone about")} tea") fails :ask
 expect parse(each("ask ada tea and a whale", "ask and ada and brm about tea")) fails :ask
