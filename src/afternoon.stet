@@ -11,6 +11,8 @@ import ./raindrops { Name, Raindrop }
 import ./voice
 import ./window { Spot, Window }
 
+part afternoon/help
+
 const opening_drops = 7
 const landings_per_wait = 2
 const heavy_size = 3  // A smaller drop clings to the glass until the rain stops.
@@ -24,24 +26,6 @@ const arrivals: List<Text> = [
   "taps on the glass, and stays",
   "lands, and looks about",
 ]
-
-const help = """
-  look                    see the window. (Ada+2) is Ada and two others
-  ask ada                 hear a drop's life story
-  ask ada about the sea   or about fear, or about bram
-  ask ada and bram        ask several drops, with or without a topic
-  ask about the sea       put a question to the whole window
-  topics                  see what there is to ask about
-  who loved the sea       find raindrops by what they remember or felt
-  who agrees with ada     or disagrees. Add more: but never got bored
-  nudge ada to bram       join two drops, or more
-  nudge ada down          send a drop to the sill, with any in its way
-  nudge them              join those found. Or: ask them, nudge them down
-  wait, or just Enter     more rain lands, and drops of three or more slide
-  quit                    draw the curtain
-
-  A drop answers to any name inside it, or just the initial: nudge a b c
-  """
 
 pub type Afternoon {
   seed: u32,
@@ -335,12 +319,6 @@ fn Afternoon.stands_for(self, party: Party) -> List<Name> {
 }
 
 fn Afternoon.them(self) -> List<Name> { @found.filter(name => @window.position(name) is :glass(_)) }
-
-fn list_topics(edit page: Page) {
-  page.narrate("Places: {Place.all.map(place => place.name).join(", ")}.")
-  page.narrate("Feelings: {Feeling.all.map(feeling => feeling.name).join(", ")}.")
-  page.narrate("Or any raindrop that has landed, even one that is inside the drop you ask.")
-}
 
 fn Afternoon.subject(self, topic: Topic) -> Subject {
   match topic {

@@ -511,15 +511,6 @@ test "on any afternoon, each wait moves the drops as a plain model does" (seed: 
   }
 }
 
-test "topics lists every place and feeling, by the word that asks about it" {
-  var afternoon = Afternoon(1)
-  listing = afternoon.say("topics")
-  words = listing.words().map(word => copy word.trim_chars(ascii_set(",.")))
-  for (word, subject) in afternoon.subjects() {
-    expect words.has(word) == (subject is not :raindrop(_))
-  }
-}
-
 test "a remark that begins with quit doesn't draw the curtain" {
   var afternoon = Afternoon(4)
   expect afternoon.say(each("quit it, ada", "exit the cloud"))
@@ -974,21 +965,6 @@ test "the puddle has the last word once, if them takes all the rain down" (seed:
   }
 
   expect afternoon.is_over
-}
-
-test "help shows who, them and asking several drops, by lines that work" {
-  var afternoon = Afternoon(4)
-  shown = afternoon.say("help")
-  for line in [
-    "ask ada and bram",
-    "who loved the sea",
-    "who agrees with ada",
-    "ask them",
-    "nudge them",
-    "nudge them down",
-  ] {
-    expect shown.contains(line) and afternoon.say(line).contains("Bram")
-  }
 }
 
 test "two nudges on one line don't make one drop" {
