@@ -11,7 +11,7 @@ import ./raindrops { Name, Raindrop }
 import ./voice
 import ./window { Spot, Window }
 
-part afternoon/help, afternoon/weather
+part afternoon/help, afternoon/nudges, afternoon/weather
 
 const opening_drops = 7
 
@@ -407,63 +407,10 @@ fn findings(parts: [Part], found: [Name], brought: [Name]) -> Text {
   "{report} A nudge would bring {voice.roll_call(brought)} too."
 }
 
-spec fn is_at_any(pane: Window, name: Name, spots: [Spot]) -> Bool {
-  pane.position(name) is :glass(spot) and spots.has(spot)
-}
-
-fn Afternoon.merge(edit self, spots: [Spot], edit page: Page) {
-  spec pane = old @window
-  claim identical(self, Afternoon { ..old self, window: @window })
-  claim identical(@window.raindrops, pane.raindrops)
-
-  // Those at the spots end up in one drop, with nobody else, and no others move.
-  claim every name: Name {
-    if is_at_any(pane, name, spots) {
-      @window.position(name) is :glass(_)
-    } else {
-      @window.position(name) == pane.position(name)
-    }
-  }
-
-  claim every name: Name, other: Name {
-    if is_at_any(pane, name, spots) {
-      (@window.position(other) == @window.position(name)) == is_at_any(pane, other, spots)
-    }
-  }
-
-  if spots.size < 2 {
-    return page.narrate("That is one drop already. It wobbles politely.")
-  }
-
-  labels = english.listed(spots.map(spot => @label(spot)))
-  var meeting = spots[0]
-  for at in 1..spots.size {
-    invariant spots[..at].has(meeting)
-    invariant every name: Name {
-      @window.position(name)
-        == if is_at_any(pane, name, spots[..at]) { :glass(meeting) } else { pane.position(name) }
-    }
-
-    meeting = @window.merge(meeting, spots[at])
-  }
-
-  page.narrate("{labels} tremble, touch, and are one drop. It clears its throat.")
-  page.quote(voice.autobiography(@window.inside(meeting)))
-}
-
 // Nobody has been added to "them", by being found or by coming back from the sill.
 spec fn Afternoon.adds_nobody_to(self, earlier: Afternoon) -> Bool {
   @found == earlier.found and every name: Name {
     if earlier.window.position(name) == :sill { @window.position(name) == :sill }
-  }
-}
-
-// The lowest goes first, so that no drop is swept away before its turn.
-fn Afternoon.send_down(edit self, spots: [Spot], edit page: Page) {
-  claim @adds_nobody_to(old self)
-
-  for spot in spots.sorted_by(start => (-start.row, start.column)) {
-    @run(spot, window.rows, edit page)
   }
 }
 
