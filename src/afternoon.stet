@@ -11,7 +11,7 @@ import ./raindrops { Name, Raindrop }
 import ./voice
 import ./window { Spot, Window }
 
-part afternoon/help, afternoon/nudges, afternoon/weather
+part afternoon/help, afternoon/nudges, afternoon/weather, afternoon/who
 
 const opening_drops = 7
 
@@ -125,24 +125,6 @@ spec fn is_about(pane: Window, topic: Topic, subject: Subject) -> Bool {
 
 spec fn is_overhead(pane: Window, topic: Topic) -> Bool {
   topic is :name(name) and pane.position(name) == :sky
-}
-
-spec fn mentions_overhead(pane: Window, parts: [Part]) -> Bool {
-  any part in parts {
-    part.experience is :compared(_, name, _) and pane.position(name) == :sky
-  }
-}
-
-// Just the raindrops on the glass that fit every part are listed, once each. Which drop they're in
-// doesn't come into it.
-spec fn are_found_by(pane: Window, parts: [Part], names: [Name]) -> Bool {
-  every name: Name {
-    names.count_of(name) == Int(
-      pane.position(name) is :glass(_)
-        and pane.raindrops.get(Int(name)) is some(raindrop)
-        and every part in parts { part.is_true_of(raindrop, pane.raindrops) }
-    )
-  }
 }
 
 fn Afternoon.obey(edit self, command: Command, edit page: Page) {
@@ -306,8 +288,6 @@ fn Afternoon.stands_for(self, party: Party) -> List<Name> {
   }
 }
 
-fn Afternoon.them(self) -> List<Name> { @found.filter(name => @window.position(name) is :glass(_)) }
-
 fn Afternoon.subject(self, topic: Topic) -> Subject {
   match topic {
     :place(place) => :place(place)
@@ -376,42 +356,6 @@ fn Afternoon.speakers(self, subject: Subject) -> List<Spot> {
   }
 
   @window.wet_spots().filter(spot => interview.concerns(@window.inside(spot), subject))
-}
-
-fn Afternoon.search(edit self, parts: [Part], edit page: Page) {
-  for part in parts {
-    if part.experience is :compared(_, name, _) and @window.position(name) == :sky {
-      fail Absent.overhead(name)
-    }
-  }
-
-  @found = @who_fits(parts)
-  page.narrate(findings(parts, @found, @window.companions(@found)))
-}
-
-fn Afternoon.who_fits(self, parts: [Part]) -> List<Name> {
-  claim are_found_by(@window, parts, result)
-
-  rain = @window.raindrops
-  Name.all.filter(
-    name => @window.position(name) is :glass(_)
-      and parts.all(part => part.fits(rain[Int(name)], rain))
-  )
-}
-
-fn findings(parts: [Part], found: [Name], brought: [Name]) -> Text {
-  echo = parts.map(part => part.echo()).join(" and ")
-  names: Text = if found.is_empty() { "nobody" } else { voice.roll_call(found) }
-  report = "You look for those who {echo}, and find {names}."
-  if brought.is_empty() { return report }
-  "{report} A nudge would bring {voice.roll_call(brought)} too."
-}
-
-// Nobody has been added to "them", by being found or by coming back from the sill.
-spec fn Afternoon.adds_nobody_to(self, earlier: Afternoon) -> Bool {
-  @found == earlier.found and every name: Name {
-    if earlier.window.position(name) == :sill { @window.position(name) == :sill }
-  }
 }
 
 // What the narrator calls a drop. It takes a singular verb.
