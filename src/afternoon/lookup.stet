@@ -1,0 +1,88 @@
+// Which drops the player means, by their names or as "them", and what the narrator calls a drop.
+part of afternoon
+
+// The player named a raindrop that isn't on the glass, or said "them" of nobody.
+type Absent = overhead(Name) | departed(Name) | them
+
+spec fn are_on_glass(pane: Window, names: [Name]) -> Bool {
+  every name in names { pane.position(name) is :glass(_) }
+}
+
+spec fn Afternoon.meant_by(self, parties: [Party]) -> [Name] {
+  parties.flat_map(party => @stands_for(party))
+}
+
+spec fn Afternoon.are_present(self, parties: [Party]) -> Bool {
+  every party in parties {
+    match party {
+      :name(name) => @window.position(name) is :glass(_)
+      :them => @them().size > 0
+    }
+  }
+}
+
+spec fn first_mention(pane: Window, names: [Name], spot: Spot) -> Int {
+  names.find_where(name => pane.position(name) == :glass(spot)) else names.size
+}
+
+// Just the drops that have one of the names inside are listed, once each, in the order first named.
+spec fn are_drops_of(pane: Window, names: [Name], spots: [Spot]) -> Bool {
+  is_each_once = every spot: Spot {
+    spots.count_of(spot) == Int(any name in names { pane.position(name) == :glass(spot) })
+  }
+
+  is_each_once and every at in 1..spots.size {
+    first_mention(pane, names, spots[at - 1]) < first_mention(pane, names, spots[at])
+  }
+}
+
+fn Afternoon.spot_of(self, name: Name) -> Spot {
+  match @window.position(name) {
+    :glass(spot) => spot
+    :sky => fail Absent.overhead(name)
+    :sill => fail Absent.departed(name)
+  }
+}
+
+// Returns the spots of the named drops, in the order that each is first named.
+fn Afternoon.spots_of(self, names: [Name]) -> List<Spot> {
+  claim succeeds == are_on_glass(@window, names)
+  claim if succeeds { are_drops_of(@window, names, result) }
+
+  var spots = List<Spot>()
+  for name in names { spots.push_unique(@spot_of(name)) }
+  spots
+}
+
+// Everyone is looked up before anything is done, so that a mistake in the last name moves nothing.
+fn Afternoon.drops_of(self, parties: [Party]) -> List<Spot> {
+  claim succeeds == @are_present(parties)
+  claim if succeeds { are_drops_of(@window, @meant_by(parties), result) }
+
+  // The refusal is about the first who is missing, whether that's a name or "them".
+  for party in parties {
+    match party {
+      :name(name) => _ = @spot_of(name)
+      :them => if @them().is_empty() { fail Absent.them }
+    }
+  }
+
+  @spots_of(parties.flat_map(party => @stands_for(party)))
+}
+
+fn Afternoon.stands_for(self, party: Party) -> List<Name> {
+  // The claims on questions call this too, so they wouldn't notice a slip in it.
+  claim if party is :name(name) { result == [name] } else { result == @them() }
+
+  match party {
+    :name(name) => [name]
+    :them => @them()
+  }
+}
+
+// What the narrator calls a drop. It takes a singular verb.
+fn Afternoon.label(self, spot: Spot) -> Text {
+  members = @window.inside(spot)
+  first = members[0].name.title()
+  if members.size == 1 { first } else { "{first}'s drop of {english.number(members.size)}" }
+}
