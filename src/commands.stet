@@ -4,6 +4,8 @@ import ./descriptions { Experience, Part, Stance }
 import ./places { Feeling, Place }
 import ./raindrops { Name }
 
+part commands/wait_and_quit
+
 pub type Topic = place(Place) | feeling(Feeling) | name(Name)
 
 // Whoever is asked or nudged. Only the afternoon knows who "them" is.
@@ -95,17 +97,6 @@ pub fn parse(line: [u8]) -> Command {
     _ if first_unmarked(typed) == "who" => :who(parse_description(typed))
     else => fail Misheard.verb
   }
-}
-
-// Whether a line has no letter or number but its verb's. Even a little word counts here, and so
-// does a byte that isn't UTF-8, since it may be a letter in another encoding.
-fn stands_alone(verb: Str, line: [u8]) -> Bool {
-  text = line.utf8() else return false
-  text.char_list().count(c => unicode.is_letter(c) or is_number(c)) == verb.size
-}
-
-fn is_number(c: Char) -> Bool {
-  unicode.category(c) is :decimal_number | :letter_number | :other_number
 }
 
 fn words_of(line: [u8]) -> List<Text> { without_little(all_words(line)) }
