@@ -4,7 +4,7 @@ import ./descriptions { Experience, Part, Stance }
 import ./places { Feeling, Place }
 import ./raindrops { Name }
 
-part commands/wait_and_quit
+part commands/nudges, commands/wait_and_quit
 
 pub type Topic = place(Place) | feeling(Feeling) | name(Name)
 
@@ -421,16 +421,4 @@ table described_feeling(word: Str) -> Feeling? {
   "fear" or "fears" or "feared" or "afraid" or "fright" => :fear
   "boredom" or "bored"             => :boredom
   else                             => none
-}
-
-fn parse_nudge(words: [Text], joining_count: Int) -> Command {
-  if words is [word, "down" | "sill"] | [word, "down", "sill"] {
-    return :send_down(party_of(word) else fail Misheard.nudge)
-  }
-
-  parties = words.filter_map(word => party_of(word))
-  is_enough = parties.size >= 2 or parties is [:them]
-  if not is_enough or parties.size < words.size { fail Misheard.nudge }
-  if joining_count > 1 { fail Misheard.several_nudges }
-  :merge(parties)
 }
