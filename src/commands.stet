@@ -4,7 +4,7 @@ import ./descriptions { Experience, Part, Stance }
 import ./places { Feeling, Place }
 import ./raindrops { Name }
 
-part commands/nudges, commands/wait_and_quit
+part commands/nudges, commands/wait_and_quit, commands/who
 
 pub type Topic = place(Place) | feeling(Feeling) | name(Name)
 
@@ -367,58 +367,3 @@ fn without_ending(word: Str) -> Text {
 }
 
 fn place_of(word: Str) -> Place? { Place.all.first_where(place => place.is_named_by(word)) }
-
-// `typed` begins with the verb, which may be stuck to what follows it, as in "who—agrees".
-fn parse_description(typed: [Text]) -> List<Part> {
-  words = whole_words(typed)
-  verb_at = words.find_where(word => without_ending(word) == "who")
-    else panic("the verb is one of the line's words")
-  parts = words[verb_at + 1..].split_where(word => without_ending(word) is "and" | "but")
-  parts.map(part => parse_part(part))
-}
-
-// A description can't say these, and to pass over one could find the opposite of what was meant.
-const misleading_words: List<Text> = [
-  "hate", "hates", "hated", "dislike", "dislikes", "disliked", "neither", "nor",
-]
-
-fn parse_part(words: [Text]) -> Part {
-  var stance: Stance? = none, name: Name? = none, feeling: Feeling? = none, place: Place? = none
-  var is_reversed = false
-  for whole in words {
-    word = without_ending(whole)
-    if misleading_words.has(word) { fail Misheard.who }
-    stance = stance else stance_of(word)
-    name = name else Name.from_name(word)
-    feeling = feeling else described_feeling(word)
-    place = place else place_of(word)
-    if word is "not" | "never" or whole.ends_with("n't") { is_reversed = true }
-  }
-
-  experience: Experience = match (stance, name, feeling, place) {
-    (none, none, none, some(there)) => :place(there)
-    (none, none, some(felt), none) => :feeling(felt)
-    (none, none, some(felt), some(there)) => :feeling_at(felt, there)
-    (some(side), some(other), none, _) => :compared(side, other, place)
-    else => fail Misheard.who
-  }
-
-  Part { experience, is_reversed }
-}
-
-table stance_of(word: Str) -> Stance? {
-  "agree" or "agrees" or "agreed"          => :agreed
-  "disagree" or "disagrees" or "disagreed" => :disagreed
-  else                                     => none
-}
-
-// Only a description takes these other forms. A question needs the feeling's own name.
-table described_feeling(word: Str) -> Feeling? {
-  "love" or "loves" or "loved"     => :love
-  "like" or "likes" or "liked"     => :love
-  "enjoy" or "enjoys" or "enjoyed" => :love
-  "adore" or "adores" or "adored"  => :love
-  "fear" or "fears" or "feared" or "afraid" or "fright" => :fear
-  "boredom" or "bored"             => :boredom
-  else                             => none
-}
