@@ -4,7 +4,7 @@ import ./descriptions { Experience, Part, Stance }
 import ./places { Feeling, Place }
 import ./raindrops { Name }
 
-part commands/nudges, commands/wait_and_quit, commands/who
+part commands/nudges, commands/topics, commands/wait_and_quit, commands/who
 
 pub type Topic = place(Place) | feeling(Feeling) | name(Name)
 
@@ -305,37 +305,6 @@ fn question_for(parties: [Party], phrase: [Text]) -> Command {
   :ask(parties, topic)
 }
 
-fn parse_topic(phrase: [Text]) -> Topic {
-  spec asked = bare_words(phrase)
-
-  // A question is never taken to be about a place that it didn't name.
-  claim if succeeds and result is :place(place) { asked.any(word => place.is_named_by(word)) }
-
-  // One that names a place is about the first that it names, whatever its other words are.
-  claim if asked.first_where(word => Place.all.any(place => place.is_named_by(word)))
-      is some(first) {
-    succeeds and result is :place(place) and place.is_named_by(first)
-  }
-
-  words = bare_words(phrase)
-  for at, word in words {
-    invariant every earlier in words[..at] {
-      not Place.all.any(place => place.is_named_by(earlier))
-    }
-
-    if place_of(word) is some(place) { return :place(place) }
-  }
-
-  // An initial only counts by itself, or "a pizza" would be Ada.
-  if phrase.filter(word => word != "about") is [word]
-      and name_of(with_plain_apostrophes(word)) is some(name) {
-    return :name(name)
-  }
-
-  if words.filter_map(word => Name.from_name(word)).first() is some(name) { return :name(name) }
-  :feeling(words.filter_map(word => Feeling.from_name(word)).first() else fail Misheard.topic)
-}
-
 // Splits words at anything but a letter, so that no mark can hide a name or a topic.
 fn bare_words(phrase: [Text]) -> List<Text> { split_at_marks(phrase, word => without_ending(word)) }
 
@@ -365,5 +334,3 @@ fn without_ending(word: Str) -> Text {
   (stem, _) = word.cut('\'')
   if stem.size > 1 { stem } else { word }
 }
-
-fn place_of(word: Str) -> Place? { Place.all.first_where(place => place.is_named_by(word)) }
