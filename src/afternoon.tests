@@ -1,3 +1,5 @@
+// The helpers here are shared by the tests in afternoon/, where each subject has a file.
+
 // Returns the reply to a line, without its layout.
 fn Afternoon.say(edit self, line: [u8]) -> Text {
   printed = @respond(line).lines.join(" ")
@@ -7,40 +9,8 @@ fn Afternoon.say(edit self, line: [u8]) -> Text {
 // This is `say` for the tests of other modules, which can't see a test's methods.
 pub fn reply_to(edit afternoon: Afternoon, line: [u8]) -> Text { afternoon.say(line) }
 
-test "an afternoon opens with seven separate drops" (seed: u32) {
-  afternoon = Afternoon(seed)
-  for name in Name.all[..7] {
-    expect afternoon.window.inside(afternoon.spot_of(name)).size == 1
-  }
-
-  expect afternoon.spot_of(:hob) fails :overhead(:hob)
-}
-
 pub fn toasts_in(reply: Str) -> List<Text> {
   reply.split_text(". ").filter(part => part.starts_with("For ")).map(part => "{part}.")
-}
-
-type Step =
-  | wait
-  | nudge(Name, Name)
-  | down(Name)
-  | ask(Name, Name)
-  | mumble(Text)
-  | who(Feeling)
-  | nudge_them
-  | them_down
-
-fn Step.line(self) -> Text {
-  match self {
-    :wait => "wait"
-    :nudge(one, other) => "nudge {one.name} {other.name}"
-    :down(name) => "nudge {name.name} down"
-    :ask(one, other) => "ask {one.name} about {other.name}"
-    :mumble(text) => "ask {text}"
-    :who(feeling) => "who felt {feeling.name}"
-    :nudge_them => "nudge them"
-    :them_down => "nudge them down"
-  }
 }
 
 // Returns the names in each of a reply's toasts.
@@ -72,20 +42,27 @@ fn Afternoon.say_and_check(edit self, line: Str) {
   }
 }
 
-test "however it's played, each raindrop gets one farewell" (
-  seed: u32,
-  head_start: u8,
-  steps: List<Step>,
-) {
-  var afternoon = Afternoon(seed)
+type Step =
+  | wait
+  | nudge(Name, Name)
+  | down(Name)
+  | ask(Name, Name)
+  | mumble(Text)
+  | who(Feeling)
+  | nudge_them
+  | them_down
 
-  // Without some rain first, most of the steps would name raindrops that haven't landed.
-  for _ in 0..head_start % 11 { afternoon.say_and_check("wait") }
-  for step in steps + List.filled(10 + window.columns, Step.wait) {
-    if not afternoon.is_over { afternoon.say_and_check(step.line()) }
+fn Step.line(self) -> Text {
+  match self {
+    :wait => "wait"
+    :nudge(one, other) => "nudge {one.name} {other.name}"
+    :down(name) => "nudge {name.name} down"
+    :ask(one, other) => "ask {one.name} about {other.name}"
+    :mumble(text) => "ask {text}"
+    :who(feeling) => "who felt {feeling.name}"
+    :nudge_them => "nudge them"
+    :them_down => "nudge them down"
   }
-
-  expect afternoon.is_over and Name.all.all(name => afternoon.window.position(name) == :sill)
 }
 
 // Returns an afternoon partway through, with some drops merged and some on the sill. Only raindrops
@@ -124,35 +101,31 @@ fn Afternoon.subjects(self) -> List<(Text, Subject)> {
   found
 }
 
-test "a remark that begins with quit doesn't draw the curtain" {
-  var afternoon = Afternoon(4)
-  expect afternoon.say(each("quit it, ada", "exit the cloud"))
-    == "To draw the curtain, type quit by itself."
-  expect afternoon == Afternoon(4)
-  expect afternoon.say("Quit!")
-    == "You draw the curtain. Behind it, very quietly, the talk goes on."
-  expect afternoon.is_over
-}
+// The afternoon as a whole.
 
-test "a remark that begins with wait lets no time pass" {
-  var afternoon = Afternoon(4)
-  expect afternoon.say(each("wait, what?", "wait 5", "w 2"))
-    == "To let time pass, type wait by itself."
-  expect afternoon == Afternoon(4)
-  expect afternoon.say("wait...").starts_with("Hob blows in sideways. Ivy taps on the glass")
-}
-
-test "a sign for a number, or a byte that isn't UTF-8, keeps wait and quit from acting" {
-  var afternoon = Afternoon(4)
-  for line in ["wait ½", "wait ²"] {
-    expect afternoon.say(line) == "To let time pass, type wait by itself."
+test "an afternoon opens with seven separate drops" (seed: u32) {
+  afternoon = Afternoon(seed)
+  for name in Name.all[..7] {
+    expect afternoon.window.inside(afternoon.spot_of(name)).size == 1
   }
 
-  for line in [copy "quit Ⅳ".bytes, concat(["quit ", [0xe9]])] {
-    expect afternoon.say(line) == "To draw the curtain, type quit by itself."
+  expect afternoon.spot_of(:hob) fails :overhead(:hob)
+}
+
+test "however it's played, each raindrop gets one farewell" (
+  seed: u32,
+  head_start: u8,
+  steps: List<Step>,
+) {
+  var afternoon = Afternoon(seed)
+
+  // Without some rain first, most of the steps would name raindrops that haven't landed.
+  for _ in 0..head_start % 11 { afternoon.say_and_check("wait") }
+  for step in steps + List.filled(10 + window.columns, Step.wait) {
+    if not afternoon.is_over { afternoon.say_and_check(step.line()) }
   }
 
-  expect afternoon == Afternoon(4)
+  expect afternoon.is_over and Name.all.all(name => afternoon.window.position(name) == :sill)
 }
 
 test "an ampersand is an and in a question, a description or a nudge" {

@@ -1,5 +1,4 @@
-expect parse("look") == :look
-expect parse(" ? ") == :help
+// The helpers here are shared by the tests in commands/, where each subject has a file.
 
 const marks = "!\"#$%()*+,-./:;<=>?@[\\]^_\{|}~“”«»…—¿"
 const apostrophes = "'’´‘ʼ`"
@@ -33,20 +32,6 @@ fn Word.text(self) -> Text {
     :asks_where => "Where"
   }
 }
-
-fn Word.topic(self) -> Topic? {
-  match self {
-    :place(place) => :place(place)
-    :thing(thing) => :place(thing.place)
-    :name(name) => :name(name)
-    :feeling(feeling) => :feeling(feeling)
-    :filler(_) | :asks_where => none
-  }
-}
-
-expect parse("dance") fails :verb
-expect parse([0xff, 0xfe]) fails :verb
-expect parse(each("the", "...")) fails :verb
 
 type Spelling = in_full | initial | label
 
@@ -86,6 +71,17 @@ fn reading(line: [u8]) -> Reading {
   command = parse(line) catch e { return :refused(e) }
   :understood(command)
 }
+
+// Verbs.
+
+expect parse("look") == :look
+expect parse(" ? ") == :help
+
+expect parse("dance") fails :verb
+expect parse([0xff, 0xfe]) fails :verb
+expect parse(each("the", "...")) fails :verb
+
+// Ampersands and apostrophes, which several commands read alike.
 
 test "in any gap after the verb, an ampersand is as good as an and" (
   names: List<Name>,

@@ -69,6 +69,16 @@ expect parse("ask ada where was the queue") == :ask([:name(:ada)], :place(:cloud
 expect parse("ask ada where is b") == :interview([:name(:ada)])
 expect parse("ask ada about somewhere") fails :topic
 
+fn Word.topic(self) -> Topic? {
+  match self {
+    :place(place) => :place(place)
+    :thing(thing) => :place(thing.place)
+    :name(name) => :name(name)
+    :feeling(feeling) => :feeling(feeling)
+    :filler(_) | :asks_where => none
+  }
+}
+
 table rank(topic: Topic) -> Int {
   :place(_)   => 1
   :name(_)    => 2

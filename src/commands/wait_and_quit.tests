@@ -1,4 +1,37 @@
+import ../afternoon { Afternoon, reply_to }
+
 expect parse(each("wait", "", " ")) == :wait
+
+test "a remark that begins with quit doesn't draw the curtain" {
+  var today = Afternoon(4)
+  expect reply_to(edit today, each("quit it, ada", "exit the cloud"))
+    == "To draw the curtain, type quit by itself."
+  expect today == Afternoon(4)
+  expect reply_to(edit today, "Quit!")
+    == "You draw the curtain. Behind it, very quietly, the talk goes on."
+  expect today.is_over
+}
+
+test "a remark that begins with wait lets no time pass" {
+  var today = Afternoon(4)
+  expect reply_to(edit today, each("wait, what?", "wait 5", "w 2"))
+    == "To let time pass, type wait by itself."
+  expect today == Afternoon(4)
+  expect reply_to(edit today, "wait...").starts_with("Hob blows in sideways. Ivy taps on the glass")
+}
+
+test "a sign for a number, or a byte that isn't UTF-8, keeps wait and quit from acting" {
+  var today = Afternoon(4)
+  for line in ["wait ½", "wait ²"] {
+    expect reply_to(edit today, line) == "To let time pass, type wait by itself."
+  }
+
+  for line in [copy "quit Ⅳ".bytes, concat(["quit ", [0xe9]])] {
+    expect reply_to(edit today, line) == "To draw the curtain, type quit by itself."
+  }
+
+  expect today == Afternoon(4)
+}
 
 test "marks beside quit or wait are let pass, and anything more is refused" {
   marked = each("", "!", "...", " -", ", ?")
