@@ -1,4 +1,5 @@
 // The helpers here are shared by the tests in afternoon/, where each subject has a file.
+import ./refusals
 
 // Returns the reply to a line, without its layout.
 fn Afternoon.say(edit self, line: [u8]) -> Text {
@@ -136,4 +137,10 @@ test "an ampersand is an and in a question, a description or a nudge" {
   expect afternoon.say("who loved the sea & never got bored")
     == "You look for those who loved the sea and never got bored, and find Cleo."
   expect afternoon.say("nudge ada&bram").starts_with("Ada and Bram tremble, touch, and are one")
+}
+
+test "a line with no verb only gets the rain" {
+  var afternoon = Afternoon(4)
+  expect afternoon.say(each("dance", "& nudge ada & bram", "wait&")) == refusals.no_verb
+  expect afternoon == Afternoon(4)
 }

@@ -1,3 +1,5 @@
+import ../refusals
+
 // Joining drops.
 
 test "a merged drop speaks at once, and then answers to each of its names" {
@@ -76,7 +78,7 @@ test "a drop that's sent down says farewell for those that it met, and then is s
   expect reply.contains("For Ada, who") and reply.contains("For Cleo, who")
   expect reply.count("For ") == 2
   expect afternoon.say(each("ask cleo", "nudge cleo down", "nudge bram to cleo"))
-    == "Cleo is on the sill, and has said goodbye."
+    == refusals.on_sill("Cleo")
 }
 
 // Nudges that are refused.
@@ -84,7 +86,7 @@ test "a drop that's sent down says farewell for those that it met, and then is s
 test "a nudge that can't be done moves nothing" {
   var afternoon = Afternoon(1)
   before = afternoon.say("look")
-  expect afternoon.say("nudge ada bram zed") == "Zed is still somewhere overhead."
+  expect afternoon.say("nudge ada bram zed") == refusals.overhead("Zed")
   expect afternoon.say("nudge ada ada") == "That is one drop already. It wobbles politely."
   expect afternoon.say("look") == before
 }
@@ -93,7 +95,7 @@ test "a nudge never goes ahead without a raindrop that's named after a plus" {
   var afternoon = Afternoon(4)
   before = copy afternoon
   line = each("nudge ada+bram to cleo", "nudge ada+zed cleo", "nudge ada+bram down")
-  expect afternoon.say(line) == Misheard.nudge.advice
+  expect afternoon.say(line) == refusals.nudge_whom
   expect afternoon == before
 }
 
@@ -107,8 +109,7 @@ test "two nudges on one line don't make one drop" {
     "nudge ada to bram to cleo",
     "nudge ada to bram to zed",
   )
-  expect afternoon.say(line)
-    == "One nudge at a time. Try: nudge ada to bram, or: nudge ada bram cleo"
+  expect afternoon.say(line) == refusals.one_nudge
   expect afternoon == before
   expect afternoon.say("nudge ada and bram to cleo").starts_with("Ada, Bram and Cleo tremble")
 }

@@ -1,8 +1,10 @@
+import ../refusals
+
 // Asking one drop.
 
 test "a raindrop can be talked about once it has landed, and after it has gone" {
   var afternoon = Afternoon(1)
-  expect afternoon.say("ask bram about zed") == "Zed is still somewhere overhead."
+  expect afternoon.say("ask bram about zed") == refusals.overhead("Zed")
   _ = afternoon.say("nudge cleo down")
   expect afternoon.say("ask bram about cleo")
     == "I once hung from the roof of a cave. So did Cleo, who loved the echo."
@@ -15,7 +17,7 @@ test "a drop that's asked where it has been tells its life story" {
       + "I crossed the hills in a long grey cloud, and thought it a kind of queue. "
       + "I fell past the church clock, and jumped when it struck. "
       + "I once turned a mill wheel, and dared not look down."
-  expect afternoon.say("ask zed where have you been") == "Zed is still somewhere overhead."
+  expect afternoon.say("ask zed where have you been") == refusals.overhead("Zed")
   _ = afternoon.say("nudge ada bram cleo")
   expect afternoon.say("ask bram where have you been") == afternoon.say("ask bram")
 }
@@ -33,8 +35,7 @@ test "a plain question is answered about its topic, or refused" {
     == "Cleo: I once turned a mill wheel, and took pride in the bread. "
       + "Ada: I once turned a mill wheel, and dared not look down. "
       + "Nobody else has anything to add."
-  expect afternoon.say("ask ada about your first memory")
-    == "That means nothing to a raindrop. Type topics to see what does."
+  expect afternoon.say("ask ada about your first memory") == refusals.no_topic
 }
 
 test "a mark beside whoever is asked doesn't get a question refused" {
@@ -69,8 +70,8 @@ test "Fern is the raindrop, leaves and speech name nothing, and well is the plac
     == "I rose from the sea. So did Fern, who loved the salt. "
       + "I crossed the hills in a long grey cloud. So did Fern, who thought it a kind of queue."
   expect afternoon.say("ask ada about ferns") == "I never passed through a dinosaur."
-  expect afternoon.say("ask ada who leaves first") == Misheard.topic.advice
-  expect afternoon.say("ask ada for a speech") == Misheard.topic.advice
+  expect afternoon.say("ask ada who leaves first") == refusals.no_topic
+  expect afternoon.say("ask ada for a speech") == refusals.no_topic
   expect afternoon.say("ask ada well, did you love the sea?")
     == "I never lay at the bottom of a well."
 }
@@ -93,11 +94,11 @@ test "on any afternoon, the drop that was named answers about the topic that was
         expect answer == interview.answer(drop, subject)
       }
       :sky => {
-        expect story == "{name.title()} is still somewhere overhead." and answer == story
+        expect story == refusals.overhead(name.title()) and answer == story
         expect afternoon.say("ask about {name.name}") == story
       }
       :sill => {
-        expect story == "{name.title()} is on the sill, and has said goodbye." and answer == story
+        expect story == refusals.on_sill(name.title()) and answer == story
       }
     }
 
@@ -139,9 +140,9 @@ test "a drop that's asked by two of its names answers once" {
 
 test "a question to several drops is refused once, and then nobody answers" {
   var afternoon = Afternoon(4)
-  expect afternoon.say("ask ada and bram about pizza") == Misheard.topic.advice
-  expect afternoon.say("ask ada and zed about the sea") == "Zed is still somewhere overhead."
-  expect afternoon.say("ask ada and bram about zed") == "Zed is still somewhere overhead."
+  expect afternoon.say("ask ada and bram about pizza") == refusals.no_topic
+  expect afternoon.say("ask ada and zed about the sea") == refusals.overhead("Zed")
+  expect afternoon.say("ask ada and bram about zed") == refusals.overhead("Zed")
 }
 
 test "nobody answers if there's a slip among those who are asked" {
@@ -153,8 +154,7 @@ test "nobody answers if there's a slip among those who are asked" {
     "ask ada, brm and cleo",
     "ask zed and brm about the sea",
   )
-  expect afternoon.say(line)
-    == "Ask whom? Give one name from the window, as in: ask ada, or: ask ada about the sea"
+  expect afternoon.say(line) == refusals.ask_whom
   expect afternoon == before
   expect afternoon.say("ask ada did you and bram love the sea?")
     == "I rose from the sea, and found it repetitive."
@@ -168,9 +168,9 @@ fn Afternoon.expected_of_several(edit self, names: [Name], question: Str) -> Tex
   }
 
   spots = names.map(name => @spot_of(name))
-  is_refused = replies[0] == Misheard.ask.advice
-    or replies[0] == Misheard.topic.advice
-    or replies[0].ends_with("somewhere overhead.")
+  is_refused = replies[0] == refusals.ask_whom
+    or replies[0] == refusals.no_topic
+    or Name.all.any(name => replies[0] == refusals.overhead(name.title()))
   if is_refused or spots.all(spot => spot == spots[0]) { return replies[0] }
 
   is_story = question is "" | "?" | " where have you been"

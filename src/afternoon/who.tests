@@ -1,3 +1,5 @@
+import ../refusals
+
 // Finding raindrops.
 
 test "who echoes the description, and lists those who fit it" {
@@ -46,9 +48,8 @@ test "a description may name a raindrop on the sill, but not one overhead" {
   expect afternoon.say("who disagreed with ada {each("", "or zed")} about the mill")
     == "You look for those who disagreed with Ada about the mill, and find Cleo."
   expect afternoon.say("who saw a comet and never agreed with zed but agrees with hob")
-    == "Zed is still somewhere overhead."
-  expect afternoon.say("who agrees with zed and pizza")
-    == "Who what? Try: who loved the sea, or: who agrees with ada"
+    == refusals.overhead("Zed")
+  expect afternoon.say("who agrees with zed and pizza") == refusals.who_what
 }
 
 test "to like, enjoy or adore is to love, but only after who" {
@@ -59,7 +60,7 @@ test "to like, enjoy or adore is to love, but only after who" {
     == "You look for those who loved the sea, and find Bram, Cleo, Eli, Fern and Gus."
   expect afternoon.say("who adores the church")
     == "You look for those who loved the clock, and find Cleo."
-  expect afternoon.say("ask ada what did you like?") == Misheard.topic.advice
+  expect afternoon.say("ask ada what did you like?") == refusals.no_topic
 }
 
 test "who doesn't find those who loved what was hated, and them stays as it was" {
@@ -70,7 +71,7 @@ test "who doesn't find those who loved what was hated, and them stays as it was"
     "who loved neither the sea nor the cloud",
     "who agrees with zed but dislikes the sea",
   )
-  expect afternoon.say(line) == "Who what? Try: who loved the sea, or: who agrees with ada"
+  expect afternoon.say(line) == refusals.who_what
   expect afternoon.say("ask them about the mill")
     == "Ada: I once turned a mill wheel, and dared not look down. "
       + "Cleo: I once turned a mill wheel, and took pride in the bread."
@@ -161,8 +162,6 @@ test "on any afternoon, who finds just those that a plain model does" (seed: u32
 
 // Them.
 
-const no_them = "Them? Find somebody first, as in: who loved the sea"
-
 test "nudge them joins the drops of those who were found, and one drop only wobbles" {
   var afternoon = Afternoon(4)
   for line in ["nudge ada bram cleo", "who loved the sea and never got bored"] {
@@ -196,20 +195,20 @@ test "them is asked and nudged as its names would be" {
 
 test "only a who that isn't refused replaces them, even if it finds nobody" {
   var afternoon = Afternoon(4)
-  expect afternoon.say("nudge them") == no_them
+  expect afternoon.say("nudge them") == refusals.no_them
   _ = afternoon.say("who remembers the mill")
   for line in ["who", "who is ada", "who loved the sea and pizza"] {
-    expect afternoon.say(line) == Misheard.who.advice
+    expect afternoon.say(line) == refusals.who_what
   }
 
-  expect afternoon.say("who agrees with zed") == "Zed is still somewhere overhead."
+  expect afternoon.say("who agrees with zed") == refusals.overhead("Zed")
   expect afternoon.say("ask them about the mill")
     == "Ada: I once turned a mill wheel, and dared not look down. "
       + "Cleo: I once turned a mill wheel, and took pride in the bread."
-  expect afternoon.say("ask dot about them") == Misheard.topic.advice
+  expect afternoon.say("ask dot about them") == refusals.no_topic
   expect afternoon.say("who has been on a comet")
     == "You look for those who came to Earth on a comet, and find nobody."
-  expect afternoon.say("ask them") == no_them
+  expect afternoon.say("ask them") == refusals.no_them
 }
 
 test "them loses those who reach the sill, and gains nobody who lands" {
@@ -229,22 +228,22 @@ test "nudge them down sends each drop in turn, and then them is nobody" {
   _ = afternoon.say("who bounced off a crow")
   expected = ["dot", "fern", "gus"].map(name => by_hand.say("nudge {name} down"))
   expect afternoon.say("nudge them down") == expected.join(" ")
-  expect afternoon.say("nudge them down") == no_them
+  expect afternoon.say("nudge them down") == refusals.no_them
   expect afternoon.window == by_hand.window
 }
 
 test "a them of nobody takes an absent name's turn among refusals" {
   var afternoon = Afternoon(4)
   for line in ["ask them and zed", "ask ada and them", "ask them about zed", "nudge a b them zed"] {
-    expect afternoon.say(line) == no_them
+    expect afternoon.say(line) == refusals.no_them
   }
 
   for line in ["ask zed and them", "nudge zed to them"] {
-    expect afternoon.say(line) == "Zed is still somewhere overhead."
+    expect afternoon.say(line) == refusals.overhead("Zed")
   }
 
-  expect afternoon.say("ask them about pizza") == Misheard.topic.advice
-  expect afternoon.say("nudge them to pizza") == Misheard.nudge.advice
+  expect afternoon.say("ask them about pizza") == refusals.no_topic
+  expect afternoon.say("nudge them to pizza") == refusals.nudge_whom
   expect afternoon == Afternoon(4)
 }
 
@@ -259,7 +258,7 @@ test "on any afternoon, nudge them makes one drop of just those that who named" 
       drop = afternoon.those_at(:glass(afternoon.spot_of(first)))
       expect voice.names_of(drop) == (found + brought).sorted_by(name => name.name)
     } else {
-      expect reply == no_them
+      expect reply == refusals.no_them
     }
 
     for name in Name.all.filter(name => not found.has(name) and not brought.has(name)) {
@@ -303,7 +302,11 @@ test "as any afternoon goes on, them is as good as the names that are left" (see
         is_other_first = line.words().get(1) == other
         refusal = by_name.say("nudge {other} {other}")
         expect reply
-          == if is_other_first and not refusal.contains("wobbles") { refusal } else { no_them }
+          == if is_other_first and not refusal.contains("wobbles") {
+            refusal
+          } else {
+            refusals.no_them
+          }
       } else if line == "nudge them down" {
         expect reply == by_name.send_down_by_hand(left)
       } else {

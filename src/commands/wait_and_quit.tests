@@ -1,11 +1,11 @@
 import ../afternoon { Afternoon, reply_to }
+import ../refusals
 
 expect parse(each("wait", "", " ")) == :wait
 
 test "a remark that begins with quit doesn't draw the curtain" {
   var today = Afternoon(4)
-  expect reply_to(edit today, each("quit it, ada", "exit the cloud"))
-    == "To draw the curtain, type quit by itself."
+  expect reply_to(edit today, each("quit it, ada", "exit the cloud")) == refusals.quit_alone
   expect today == Afternoon(4)
   expect reply_to(edit today, "Quit!")
     == "You draw the curtain. Behind it, very quietly, the talk goes on."
@@ -14,20 +14,17 @@ test "a remark that begins with quit doesn't draw the curtain" {
 
 test "a remark that begins with wait lets no time pass" {
   var today = Afternoon(4)
-  expect reply_to(edit today, each("wait, what?", "wait 5", "w 2"))
-    == "To let time pass, type wait by itself."
+  expect reply_to(edit today, each("wait, what?", "wait 5", "w 2")) == refusals.wait_alone
   expect today == Afternoon(4)
   expect reply_to(edit today, "wait...").starts_with("Hob blows in sideways. Ivy taps on the glass")
 }
 
 test "a sign for a number, or a byte that isn't UTF-8, keeps wait and quit from acting" {
   var today = Afternoon(4)
-  for line in ["wait ½", "wait ²"] {
-    expect reply_to(edit today, line) == "To let time pass, type wait by itself."
-  }
+  for line in ["wait ½", "wait ²"] { expect reply_to(edit today, line) == refusals.wait_alone }
 
   for line in [copy "quit Ⅳ".bytes, concat(["quit ", [0xe9]])] {
-    expect reply_to(edit today, line) == "To draw the curtain, type quit by itself."
+    expect reply_to(edit today, line) == refusals.quit_alone
   }
 
   expect today == Afternoon(4)
