@@ -1,6 +1,13 @@
 // The helpers here are shared by the tests in afternoon/, where each subject has a file.
 import ./refusals
 
+// Nineteen raindrops are overhead at the start, and each wait lands two.
+const rainy_waits = 10
+
+// After the rain, each wait sends the highest drop down, which clears its whole column. So no
+// afternoon outlasts this many.
+const waits_to_clear = rainy_waits + window.columns
+
 // Returns the reply to a line, without its layout.
 fn Afternoon.say(edit self, line: [u8]) -> Text {
   printed = @respond(line).lines.join(" ")
@@ -121,8 +128,8 @@ test "however it's played, each raindrop gets one farewell" (
   var afternoon = Afternoon(seed)
 
   // Without some rain first, most of the steps would name raindrops that haven't landed.
-  for _ in 0..head_start % 11 { afternoon.say_and_check("wait") }
-  for step in steps + List.filled(10 + window.columns, Step.wait) {
+  for _ in 0..head_start % (rainy_waits + 1) { afternoon.say_and_check("wait") }
+  for step in steps + List.filled(waits_to_clear, Step.wait) {
     if not afternoon.is_over { afternoon.say_and_check(step.line()) }
   }
 

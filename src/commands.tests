@@ -3,6 +3,18 @@
 const marks = "!\"#$%()*+,-./:;<=>?@[\\]^_\{|}~“”«»…—¿"
 const apostrophes = "'’´‘ʼ`"
 
+// Tries each mark in each gap between the words, and at both ends.
+fn expect_marks_read_as_spaces(words: [Text]) {
+  plain = parse(words.join(" "))
+  for mark in marks.chars {
+    for at in 0..=words.size {
+      for gap in ["{mark}", "{mark} ", " {mark}", " {mark} "] {
+        expect parse("{words[..at].join(" ")}{gap}{words[at..].join(" ")}") == plain
+      }
+    }
+  }
+}
+
 // A word of a question, whose meaning is known without parsing it.
 type Word =
   | place(Place)
@@ -30,16 +42,6 @@ fn Word.text(self) -> Text {
     :feeling(feeling) => feeling.name
     :filler(filler) => filler.name
     :asks_where => "Where"
-  }
-}
-
-type Spelling = in_full | initial | label
-
-fn Spelling.of(self, name: Name) -> Text {
-  match self {
-    :in_full => name.title()
-    :initial => copy name.name[..1]
-    :label => "({name.title()}+2)"
   }
 }
 

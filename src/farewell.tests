@@ -1,8 +1,6 @@
-import random
 import ./afternoon { Afternoon, reply_to, toasts_in }
 import ./english
-import ./raindrops
-import ./samples { ada, bram, cleo, raindrop }
+import ./samples { ada, bram, cleo, raindrop, shuffled_shower }
 
 // The whole speech.
 
@@ -86,9 +84,7 @@ fn expected_toasts(members: [Raindrop]) -> List<Text> {
 
 test "in drops of every size, sharing changes only the names in a toast that's kept" {
   size = each(2..27)
-  var rng = random.new(size * 100 + each(0..8))
-  var shower = raindrops.shower(edit rng)
-  rng.shuffle(edit shower)
+  shower = shuffled_shower(size * 100 + each(0..8))
   members = shower[..size].sorted_by(member => Int(member.name))
   spoken = speech(members)
   expect spoken[1..spoken.size - 2] == expected_toasts(members)

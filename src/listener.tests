@@ -1,10 +1,10 @@
 // A doubtful listener, who hears only a drop's words, and checks them against the raindrops inside.
 // It knows the phrase book, but uses none of the code that counts or composes.
-import random
 import ./farewell
 import ./interview
 import ./places { Feeling, Place }
 import ./raindrops { Name, Raindrop }
+import ./samples { shuffled_shower }
 import ./voice
 
 const numbers = "zero one two three four five six seven eight nine ten eleven twelve thirteen "
@@ -222,9 +222,7 @@ fn check_everything(members: [Raindrop]) {
 
 test "every word is true, in drops of every size" {
   size = each(1..27)
-  var rng = random.new(size * 100 + each(0..8))
-  var shower = raindrops.shower(edit rng)
-  rng.shuffle(edit shower)
+  shower = shuffled_shower(size * 100 + each(0..8))
   check_everything(shower[..size])
   for stranger in shower[size..] { check_comparison(shower[..size], stranger) }
 }

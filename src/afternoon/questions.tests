@@ -1,4 +1,5 @@
 import ../refusals
+import ../samples { Spelling }
 
 // Asking one drop.
 
@@ -192,8 +193,7 @@ fn typed_list(names: [Name], edit rng: random.Rng) -> Text {
       typed.add(gaps[rng.below(if at == names.size - 1 { 3 } else { gaps.size })])
     }
 
-    spellings = [name.title(), copy name.name[..1], "({name.title()}+2)"]
-    typed.add(spellings[rng.below(spellings.size)])
+    typed.add(Spelling.all[rng.below(Spelling.all.size)].of(name))
   }
 
   typed

@@ -12,7 +12,7 @@ test "while it rains, a wait lands two raindrops and moves only the heavy drops"
 
 test "an afternoon that's only watched comes to an end" (seed: u32) {
   var afternoon = Afternoon(seed), reply = ""
-  for _ in 0..10 + window.columns {
+  for _ in 0..waits_to_clear {
     if not afternoon.is_over { reply = afternoon.say("") }
   }
 

@@ -322,7 +322,7 @@ test "as any afternoon goes on, them is as good as the names that are left" (see
 
 test "the puddle has the last word once, if them takes all the rain down" (seed: u32) {
   var afternoon = Afternoon(seed)
-  for _ in 0..10 { afternoon.say_and_check("wait") }
+  for _ in 0..rainy_waits { afternoon.say_and_check("wait") }
   for line in ["who was afraid", "nudge them down", "who wasn't afraid", "nudge them down"] {
     if not afternoon.is_over { afternoon.say_and_check(line) }
   }

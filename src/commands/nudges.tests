@@ -1,3 +1,5 @@
+import ../samples { Spelling }
+
 expect parse("nudge a b") == :merge([:name(:ada), :name(:bram)])
 
 expect parse("nudge Ada,Zed and Cleo into Bram!")

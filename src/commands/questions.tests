@@ -1,3 +1,5 @@
+import ../samples { Spelling }
+
 // Who is asked.
 
 expect parse("Ask Ada.") == :interview([:name(:ada)])
@@ -8,7 +10,7 @@ expect parse("ask adam") fails :ask
 
 test "every raindrop answers to its name, its initial and its label on the window" {
   name = each(Name.all)
-  for word in [name.title(), copy name.name[..1], "({name.title()}+2)"] {
+  for word in Spelling.all.map(spelling => spelling.of(name)) {
     expect parse("ask {word}") == :interview([:name(name)])
     expect parse("interview {word} about tea") == :ask([:name(name)], :place(:tea))
   }
@@ -105,14 +107,7 @@ test "a list is asked whole, and refused if a name beside an and is mistyped" (
 test "a mark in any gap of a question is as good as a space" {
   who = each("Ada", "b", "(Cleo+2)", "everyone", "about")
   words: List<Text> = ["ask", who, "the", each("sea", "salt", "Dot", "fear"), "then"]
-  plain = parse(words.join(" "))
-  for mark in marks.chars {
-    for at in 0..=words.size {
-      for gap in ["{mark}", "{mark} ", " {mark}", " {mark} "] {
-        expect parse("{words[..at].join(" ")}{gap}{words[at..].join(" ")}") == plain
-      }
-    }
-  }
+  expect_marks_read_as_spaces(words)
 }
 
 test "whoever is asked may have an ending, but the start of a contraction is no initial" {

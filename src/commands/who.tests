@@ -56,14 +56,7 @@ test "a part that isn't one of the five kinds refuses the line" {
 
 test "a mark in any gap of a description is as good as a space" {
   words: List<Text> = ["who", "didn't", "love", "the", "sea", "but", "agrees", "with", "Ada"]
-  plain = parse(words.join(" "))
-  for mark in marks.chars {
-    for at in 0..=words.size {
-      for gap in ["{mark}", "{mark} ", " {mark}", " {mark} "] {
-        expect parse("{words[..at].join(" ")}{gap}{words[at..].join(" ")}") == plain
-      }
-    }
-  }
+  expect_marks_read_as_spaces(words)
 }
 
 expect parse("who agrees with them") fails :who
