@@ -30,3 +30,9 @@ test "a seed that's out of range is refused" with scenarios {
     expect refused.exit_code == 2 and refused.stdout == ""
   })
 }
+
+test "a seed that's too large is told the limit" with scenarios {
+  with_toy(() => {
+    expect run_command("--seed 4294967296", input: "look\n").stderr.contains("4294967295")
+  })
+}

@@ -13,6 +13,21 @@ test "a merged drop speaks at once, and then answers to each of its names" {
   expect afternoon.say("ask cleo") == story
 }
 
+test "a merged drop is asked and nudged by its label, with either spelling of the verb" {
+  var afternoon = Afternoon(4)
+  expect afternoon.say("merge ada with bram")
+    .starts_with("Ada and Bram tremble, touch, and are one")
+  expect afternoon.say("l").contains("| (Ada+1) (Eli) |")
+  expect afternoon.say("interview (Ada+1) about b")
+    .starts_with("Hush, and you can still hear it: \"I am Bram.")
+  expect afternoon.say("nudge ada+bram cleo") == refusals.nudge_whom
+  expect afternoon.say("nudge (Ada+1) into cleo").starts_with("Ada's drop of two and Cleo tremble")
+  expect afternoon.say("ask c about boredom")
+    == "Most of us got bored. Ada rose from the sea, and found it repetitive. "
+      + "Ada and Bram crossed the hills in a long grey cloud, and thought it a kind of queue."
+  expect afternoon.say("exit").starts_with("You draw the curtain.")
+}
+
 test "any order of nudges gives the same story and the same farewell" (seed: u32, shuffle: Int) {
   var at_once = Afternoon(seed), piecemeal = Afternoon(seed), rng = random.new(shuffle)
   _ = at_once.say("nudge a b c d e f g")
@@ -81,6 +96,21 @@ test "a drop that's sent down says farewell for those that it met, and then is s
     == refusals.on_sill("Cleo")
 }
 
+test "a raindrop that's nudged to the sill can only be asked about" {
+  var afternoon = Afternoon(4)
+  expect afternoon.say("nudge cleo to the sill").starts_with(
+    "Cleo runs down the glass, and reaches the sill. So this is the sill. I am Cleo, and"
+  )
+  expect afternoon.say(each("ask cleo", "nudge ada to cleo")) == refusals.on_sill("Cleo")
+  expect afternoon.say("ask ada about cleo")
+    == "I rose from the sea. So did Cleo, who loved the salt. "
+      + "I crossed the hills in a long grey cloud. So did Cleo, who panicked in the crush. "
+      + "I fell past the church clock. So did Cleo, who loved being on time. "
+      + "I once turned a mill wheel. So did Cleo, who took pride in the bread."
+  expect afternoon.say("ask everybody about the comet")
+    == "Nobody on the glass knows anything about that."
+}
+
 // Nudges that are refused.
 
 test "a nudge that can't be done moves nothing" {
@@ -112,4 +142,18 @@ test "two nudges on one line don't make one drop" {
   expect afternoon.say(line) == refusals.one_nudge
   expect afternoon == before
   expect afternoon.say("nudge ada and bram to cleo").starts_with("Ada, Bram and Cleo tremble")
+}
+
+test "a joining word before the verb counts, but not in a nudge that isn't understood" {
+  var afternoon = Afternoon(4)
+  expect afternoon.say("to nudge ada to bram") == refusals.one_nudge
+  expect afternoon.say("nudge ada to bram to pizza") == refusals.nudge_whom
+}
+
+test "them can't be nudged down along with a name" {
+  var afternoon = Afternoon(4)
+  expect afternoon.say("who remembers the storm")
+    == "You look for those who rode inside a storm, and find Eli and Gus."
+  expect afternoon.say("nudge them and ada down") == refusals.nudge_whom
+  expect afternoon.window == Afternoon(4).window
 }

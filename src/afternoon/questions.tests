@@ -52,6 +52,19 @@ test "a mark beside whoever is asked doesn't get a question refused" {
     == afternoon.say("ask about the mill")
 }
 
+test "marks hide no place, but an initial with a mark is no topic, and nor is o'clock" {
+  var afternoon = Afternoon(4)
+  expect afternoon.say("and ask “Ada”—the sea's salt?")
+    == "I rose from the sea, and found it repetitive."
+  expect afternoon.say("ask ada about {each("b;", "five o'clock")}") == refusals.no_topic
+}
+
+test "a missing topic is refused first, then an absent drop, and then a topic that's overhead" {
+  var afternoon = Afternoon(4)
+  expect afternoon.say("ask zed about pizza") == refusals.no_topic
+  expect afternoon.say("ask hob about zed") == refusals.overhead("Hob")
+}
+
 test "a plural or a singular doesn't hide a place" {
   var afternoon = Afternoon(4)
   expect afternoon.say("ask ada did you love the clouds?")
@@ -154,6 +167,8 @@ test "nobody answers if there's a slip among those who are asked" {
     "ask ada and brm and cleo about the sea",
     "ask ada, brm and cleo",
     "ask zed and brm about the sea",
+    "ask and ada and brm",
+    "ask ada and the sea",
   )
   expect afternoon.say(line) == refusals.ask_whom
   expect afternoon == before

@@ -19,6 +19,42 @@ test "an afternoon that's only watched comes to an end" (seed: u32) {
   expect afternoon.is_over and reply.ends_with("All of us came to your window.")
 }
 
+test "the narrator tells of each landing, and then of each drop that lets go" {
+  var afternoon = Afternoon(4), reply = ""
+  bulletins: List<Text> = [
+    "Hob blows in sideways. Ivy taps on the glass, and stays.",
+    "Jude lands, and looks about. Kit lands with a tick.",
+    "Lark arrives, out of breath. Mab blows in sideways.",
+    "Ned taps on the glass, and stays. Opal lands, and looks about.",
+    "Pip lands with a tick. Quin arrives, out of breath.",
+    "Rue blows in sideways. Sol taps on the glass, and stays.",
+    "Tam lands, and looks about. Uma lands with a tick.",
+    "Vic arrives, out of breath. Wren blows in sideways.",
+    "Xan taps on the glass, and stays. Yara lands, and looks about.",
+    "Zed lands with a tick. That was the last of the rain. "
+      + "Now, if you wait, the drops will let go one by one.",
+    "Uma runs down the glass, taking in Cleo and Zed, and reaches the sill.",
+    "Kit runs down the glass, taking in Sol, Jude and Ada, and reaches the sill.",
+    "Bram runs down the glass, taking in Gus, Mab and Wren, and reaches the sill.",
+    "Xan runs down the glass, taking in Lark, Fern, Eli and Ivy, and reaches the sill.",
+    "Ned runs down the glass, taking in Dot, Rue and Quin, and reaches the sill.",
+    "Hob runs down the glass, taking in Pip and Opal, and reaches the sill.",
+    "Tam runs down the glass, taking in Yara and Vic, and reaches the sill.",
+  ]
+
+  for news in bulletins {
+    expect not afternoon.is_over
+    reply = afternoon.say("")
+    expect reply.starts_with(news)
+  }
+
+  expect afternoon.is_over
+  expect reply.ends_with(
+    "The glass is clear, and the sun comes out. The puddle on the sill has one thing to add. "
+      + "Most of us crossed the hills in a long grey cloud. All of us came to your window."
+  )
+}
+
 // A plain model of a slide: all that's in the drop's path ends up where the drop does.
 fn sweep(edit positions: List<window.Position>, start: Spot, distance: Int) {
   end = start.row + distance

@@ -34,6 +34,14 @@ test "who echoes the description, and lists those who fit it" {
   }
 }
 
+test "who may have marks or an ending stuck to it" {
+  var afternoon = Afternoon(4)
+  expect afternoon.say("Who's afraid?")
+    == "You look for those who took fright, and find Ada, Bram, Cleo, Dot, Eli and Gus."
+  expect afternoon.say("&who—agrees with ada")
+    == "You look for those who agreed with Ada, and find Bram, Dot and Fern."
+}
+
 test "who finds a raindrop inside a merged drop, and says who would come with it" {
   var afternoon = Afternoon(4)
   _ = afternoon.say("nudge ada bram cleo")
@@ -63,6 +71,13 @@ test "to like, enjoy or adore is to love, but only after who" {
   expect afternoon.say("ask ada what did you like?") == refusals.no_topic
 }
 
+test "like is always love, and an opinion word that who doesn't know is passed over" {
+  var afternoon = Afternoon(4)
+  expect afternoon.say("who agrees with a drop like bram") == refusals.who_what
+  expect afternoon.say("who loathed the sea")
+    == "You look for those who rose from the sea, and find Ada, Bram, Cleo, Eli, Fern and Gus."
+}
+
 test "who doesn't find those who loved what was hated, and them stays as it was" {
   var afternoon = Afternoon(4)
   _ = afternoon.say("who remembers the mill")
@@ -84,6 +99,12 @@ test "no kind of apostrophe loses a not" {
   expect afternoon.say("who wasn`t afraid")
     == "You look for those who never took fright, and find Fern."
   expect afternoon.say("ask ada about ‘the sea’") == "I rose from the sea, and found it repetitive."
+}
+
+test "a ´ that arrives as Latin-1 is no apostrophe" {
+  var afternoon = Afternoon(4)
+  expect afternoon.say(concat(["who didn", [0xb4], "t love the sea"]))
+    == "You look for those who loved the sea, and find Bram, Cleo, Eli, Fern and Gus."
 }
 
 // A plain model of one part of a description, whose meaning is known without parsing it.
