@@ -9,6 +9,11 @@ pub data Camp { feeling: Feeling, names: List<Name> }
 // All that a drop has to say about one place. The largest camp is first.
 pub data Fact { place: Place, share: Share, camps: List<Camp> }
 
+// The claims count by this, and the code by `visitor_count`, so that one slip can't change both.
+pub spec fn shared_by(members: [Raindrop], place: Place) -> Int {
+  members.count(member => member.memories.has(place))
+}
+
 pub fn visitor_count(members: [Raindrop], place: Place) -> Size {
   members.count(member => member.remembers(place))
 }
@@ -45,7 +50,7 @@ fn camps_at(members: [Raindrop], place: Place) -> List<Camp> {
 
 pub fn recall(members: [Raindrop], place: Place) -> Fact {
   require members.size > 0
-  spec visitors = members.count(member => member.memories.has(place))
+  spec visitors = shared_by(members, place)
   claim result.place == place and result.camps == camps_at(members, place)
   claim shares.is_true(result.share, visitors, members.size - visitors)
 
@@ -73,25 +78,18 @@ pub fn share_who_ever_felt(members: [Raindrop], feeling: Feeling) -> Share {
 
 // Returns the places that anyone inside remembers, from the everyday to the strange.
 pub fn remembered(members: [Raindrop]) -> List<Place> {
-  claim every place: Place {
-    result.count_of(place) == Int(members.any(member => member.memories.has(place)))
-  }
+  claim every place: Place { result.count_of(place) == Int(shared_by(members, place) > 0) }
 
   var known = List<Place>()
   for at, place in Place.all {
     invariant every other: Place {
-      known.count_of(other)
-        == Int(Int(other) < at and members.any(member => member.memories.has(other)))
+      known.count_of(other) == Int(Int(other) < at and shared_by(members, other) > 0)
     }
 
     if members.any(member => member.remembers(place)) { known.push(place) }
   }
 
   known
-}
-
-pub spec fn shared_by(members: [Raindrop], place: Place) -> Int {
-  members.count(member => member.memories.has(place))
 }
 
 // A place is rarer than another if fewer remember it, or if as many do and it's the stranger.
@@ -104,10 +102,6 @@ pub spec fn is_rarer(members: [Raindrop], place: Place, other: Place) -> Bool {
 pub fn rarest(members: [Raindrop], choices: [Place]) -> Place {
   require choices.size > 0
   claim choices.has(result)
-  claim every place in choices {
-    visitor_count(members, result) <= visitor_count(members, place)
-  }
-
   claim every place in choices { place == result or is_rarer(members, result, place) }
 
   choices.min_by(place => (visitor_count(members, place), -Int(place))) else panic("no choices")
@@ -133,14 +127,7 @@ pub fn commonest(members: [Raindrop]) -> Place {
 // widely shared first, except that the rarest of all is kept for last.
 pub fn outline(members: [Raindrop]) -> List<Place> {
   require members.size > 0
-  claim every place: Place {
-    result.count_of(place) == Int(members.any(member => member.memories.has(place)))
-  }
-
-  claim result.last() is some(ending) and every place in result {
-    members.count(member => member.memories.has(ending))
-      <= members.count(member => member.memories.has(place))
-  }
+  claim every place: Place { result.count_of(place) == Int(shared_by(members, place) > 0) }
 
   claim result.last() is some(ending)
     and every place in result { place == ending or is_rarer(members, ending, place) }
