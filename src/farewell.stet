@@ -78,7 +78,7 @@ fn toasts(members: [Raindrop]) -> List<Toast> {
 }
 
 fn Toast.words(self) -> Text {
-  "For {voice.roll_call(@names)}, who {deed_and_opinion(@place, @feeling)}: {@wish}."
+  "For {voice.roll_call(@names)}, who {voice.deed_and_opinion(@place, @feeling)}: {@wish}."
 }
 
 pub fn speech(members: [Raindrop]) -> List<Text> {
@@ -91,11 +91,12 @@ pub fn speech(members: [Raindrop]) -> List<Text> {
   if tributes(members) is [only] {
     return [
       "So this is the sill. I am {only.name.title()}, and I kept myself to myself. "
-        + "I {deed_and_opinion(only.place, only.feeling)}. {reckoning(members)} {goodbye(members)}",
+        + "I {voice.deed_and_opinion(only.place, only.feeling)}. "
+        + "{reckoning(members)} {goodbye(members)}",
     ]
   }
 
-  everyone = shares.among(members, _ => true).subject()
+  everyone = whole_drop(members).subject()
   ["So this is the sill. {everyone} made it, and there is just time to say a few words."]
     + toasts(members).map(toast => toast.words())
     + [reckoning(members), goodbye(members)]
@@ -116,15 +117,17 @@ pub fn last_word(members: [Raindrop]) -> List<Text> {
 
   commonest = facts.commonest(members)
   share = facts.recall(members, commonest).share
-  everyone = shares.among(members, _ => true)
+  everyone = whole_drop(members)
   ["{share.subject()} {voice.dated_deed(commonest)}. {everyone.subject()} came to your window."]
 }
 
-fn deed_and_opinion(place: Place, feeling: Feeling) -> Text {
-  "{voice.dated_deed(place)}, and {place.opinion(feeling)}"
-}
+// This isn't always `:everyone`, since a pair has to say "both", and not "all".
+fn whole_drop(members: [Raindrop]) -> Share { shares.among(members, _ => true) }
 
 // Chooses among wordings. It differs from drop to drop, but depends only on who's inside.
+// The numbers just stir the names. 7 shares no factor with the six wishes or the three goodbyes, so
+// each can come up, and 3 lets Ada count, whose number is 0. To change either rewords the
+// farewells.
 fn temperament(members: [Raindrop]) -> Size { members.sum(member => 7 * Int(member.name) + 3) }
 
 fn wish(feeling: Feeling, turn: Size) -> Text {

@@ -86,7 +86,7 @@ fn about_feeling(members: [Raindrop], feeling: Feeling) -> Text {
     names = facts.who_felt(members, feeling, place)
     if names.is_empty() { continue }
     who: Text = if members.size == 1 { "I" } else { voice.roll_call(names) }
-    sentences.push("{who} {voice.dated_deed(place)}, and {place.opinion(feeling)}.")
+    sentences.push("{who} {voice.deed_and_opinion(place, feeling)}.")
   }
 
   sentences.join(" ")

@@ -83,6 +83,10 @@ pub fn dated_deed(place: Place) -> Text {
   if place.chapter is :long_ago { "once {place.deed}" } else { place.deed }
 }
 
+pub fn deed_and_opinion(place: Place, feeling: Feeling) -> Text {
+  "{dated_deed(place)}, and {place.opinion(feeling)}"
+}
+
 fn singled_out(name: Name, turn: Size) -> Text {
   match turn % 3 {
     0 => "One of us, {name.title()},"
