@@ -50,6 +50,6 @@ fn Afternoon.send_down(edit self, spots: [Spot], edit page: Page) {
   claim @adds_nobody_to(old self)
 
   for spot in spots.sorted_by(start => (-start.row, start.column)) {
-    @run(spot, window.rows, edit page)
+    @slide_down(spot, window.rows, edit page)
   }
 }

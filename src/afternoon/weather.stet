@@ -19,13 +19,13 @@ fn Afternoon.wait(edit self, edit page: Page) {
 
   spots = @window.wet_spots()
   if @window.still_overhead().is_empty() {
-    if spots.first() is some(highest) { @run(highest, window.rows, edit page) }
+    if spots.first() is some(highest) { @slide_down(highest, window.rows, edit page) }
     return
   }
 
   // The lowest goes first, so that no drop is carried along and then moved again.
   for spot in spots.reversed() {
-    if @window.inside(spot).size >= heavy_size { @run(spot, rows_per_wait, edit page) }
+    if @window.inside(spot).size >= heavy_size { @slide_down(spot, rows_per_wait, edit page) }
   }
 
   @rain(edit page)
@@ -53,7 +53,7 @@ fn Afternoon.rain(edit self, edit page: Page) {
 }
 
 // Slides a drop down by as many as `steps` rows. This is the only way to the sill.
-fn Afternoon.run(edit self, start: Spot, steps: Int, edit page: Page) {
+fn Afternoon.slide_down(edit self, start: Spot, steps: Int, edit page: Page) {
   runner = @label(start)
   var spot = start, met = List<Text>()
   for _ in 0..steps {
