@@ -4,10 +4,6 @@ part of afternoon
 // The player named a raindrop that isn't on the glass, or said "them" of nobody.
 type Absent = overhead(Name) | departed(Name) | them
 
-spec fn are_on_glass(pane: Window, names: [Name]) -> Bool {
-  every name in names { pane.position(name) is :glass(_) }
-}
-
 spec fn Afternoon.meant_by(self, parties: [Party]) -> [Name] {
   parties.flat_map(party => @stands_for(party))
 }
@@ -44,30 +40,27 @@ fn Afternoon.spot_of(self, name: Name) -> Spot {
   }
 }
 
-// Returns the spots of the named drops, in the order that each is first named.
-fn Afternoon.spots_of(self, names: [Name]) -> List<Spot> {
-  claim succeeds == are_on_glass(@window, names)
-  claim if succeeds { are_drops_of(@window, names, result) }
-
-  var spots = List<Spot>()
-  for name in names { spots.push_unique(@spot_of(name)) }
-  spots
-}
-
-// Everyone is looked up before anything is done, so that a mistake in the last name moves nothing.
+// Returns the spots of the named drops, in the order that each is first named. Everyone is looked
+// up before anything is done, so that a mistake in the last name moves nothing. A refusal is about
+// the first who is missing, whether that's a name or "them".
 fn Afternoon.drops_of(self, parties: [Party]) -> List<Spot> {
   claim succeeds == @are_present(parties)
   claim if succeeds { are_drops_of(@window, @meant_by(parties), result) }
 
-  // The refusal is about the first who is missing, whether that's a name or "them".
-  for party in parties {
-    match party {
-      :name(name) => _ = @spot_of(name)
-      :them => if @them().is_empty() { fail Absent.them }
+  var spots = List<Spot>()
+  for at, party in parties {
+    invariant are_drops_of(@window, @meant_by(parties[..at]), spots)
+
+    names = @stands_for(party)
+    if names.is_empty() { fail Absent.them }
+    for turn, name in names {
+      invariant are_drops_of(@window, @meant_by(parties[..at]) + names[..turn], spots)
+
+      spots.push_unique(@spot_of(name))
     }
   }
 
-  @spots_of(parties.flat_map(party => @stands_for(party)))
+  spots
 }
 
 fn Afternoon.stands_for(self, party: Party) -> List<Name> {
