@@ -85,93 +85,28 @@ pub fn Afternoon.respond(edit self, line: [u8]) -> Page {
   page
 }
 
+// A command, and the afternoon as it was when the command was given. Turn's methods are the rules
+// that `obey` keeps, and each stands beside the function that it concerns.
+spec data Turn { command: Command, earlier: Afternoon }
+
 fn Afternoon.obey(edit self, command: Command, edit page: Page) {
-  spec pane = old @window
-  spec them = (old self).them()
+  spec turn = Turn { command, earlier: old self }
+  claim turn.tells_stories_once(succeeds)
+  claim turn.asks_named_drops_once(succeeds)
+  claim turn.asks_whole_window_once(succeeds)
+  claim turn.lets_nobody_else_speak(succeeds)
+  claim turn.finds_those_who_fit(self, succeeds)
+  claim turn.keeps_them_unless_who(self)
+  claim turn.nudges_them_into_one_drop(self, succeeds)
+  claim turn.ends_with_the_puddle(self, succeeds)
+  claim before Afternoon.tell_stories(now, spots, _) { turn.wants_stories_of(now, spots) }
+  claim before Afternoon.ask(now, spots, subject, _) { turn.is_put_to(now, spots, subject) }
+  claim before Afternoon.ask_everyone(_, subject, _) { turn.is_put_to_window(subject) }
+  claim before findings(parts, found, brought) { turn.is_reported_by(parts, found, brought) }
+  claim before farewell.last_word(members) { identical(members, old @window.raindrops) }
 
-  // A question is put once to the drops that were named, about the topic that was found. It's
-  // refused only if one of them isn't on the glass, or if it's about a raindrop that hasn't landed.
-  claim if command is :ask(parties, topic) {
-    succeeds == ((old self).are_present(parties) and not is_overhead(pane, topic))
-      and Afternoon.ask.calls.size == Int(succeeds)
-  }
-
-  claim before Afternoon.ask(asker, spots, subject, _) {
-    command is :ask(parties, topic)
-      and identical(asker.window, pane)
-      and are_drops_of(pane, (old self).meant_by(parties), spots)
-      and is_about(pane, topic, subject)
-  }
-
-  // So is a request for life stories.
-  claim if command is :interview(parties) {
-    succeeds == (old self).are_present(parties)
-      and Afternoon.tell_stories.calls.size == Int(succeeds)
-  }
-
-  claim before Afternoon.tell_stories(asker, spots, _) {
-    command is :interview(parties)
-      and identical(asker.window, pane)
-      and are_drops_of(pane, (old self).meant_by(parties), spots)
-  }
-
-  // Nobody else speaks at either, and at a refusal nobody does.
-  claim if succeeds and command is :ask(parties, _) | :interview(parties) and parties.size > 0 {
-    Page.quote.calls.size == (old self).drops_of(parties).size
-  }
-
-  claim if fails { Page.quote never called }
-
-  // The whole window is asked about the topic that was found.
-  claim if command is :ask_everyone(topic) and not is_overhead(pane, topic) {
-    succeeds and Afternoon.ask_everyone.calls.size == 1
-  }
-
-  claim before Afternoon.ask_everyone(_, subject, _) {
-    command is :ask_everyone(topic) and is_about(pane, topic, subject)
-  }
-
-  // `who` moves nothing, and is refused only for a name that's overhead. It reports exactly those
-  // who fit and the others in their drops, and "them" is then the ones who fit.
-  claim if command is :who(parts) {
-    identical(@window, pane) and fails == mentions_overhead(pane, parts)
-  }
-
-  claim if succeeds and command is :who(parts) {
-    are_found_by(pane, parts, @them()) and findings.calls.size == 1
-  }
-
-  claim before findings(parts, found, brought) {
-    command == :who(parts)
-      and are_found_by(pane, parts, found)
-      and brought == pane.companions(found)
-  }
-
-  // After any other command, "them" has gained nobody, and has lost just those on the sill.
-  claim if command is not :who(_) {
-    every name: Name {
-      @them().has(name) == (them.has(name) and @window.position(name) != :sill)
-    }
-  }
-
-  // `nudge them` leaves one drop of exactly them and the others in their drops.
-  claim if command == :merge([:them]) and them.first() is some(first) {
-    succeeds and @window.position(first) is :glass(_) and every name: Name {
-      (@window.position(name) == @window.position(first))
-        == (them.has(name) or pane.companions(them).has(name))
-    }
-  }
-
-  // Only a nudge or a wait moves or joins drops.
-  claim if command is not :merge(_) | :send_down(_) | :wait { identical(@window, pane) }
-
-  // The puddle speaks for all of the rain, as soon as it's all on the sill, and that's the end.
-  claim before farewell.last_word(members) { identical(members, pane.raindrops) }
-  claim if succeeds { farewell.last_word.calls.size == Int(@window.is_clear()) }
-  claim if succeeds {
-    @is_over == (old @is_over or command is :quit or @window.is_clear())
-  }
-
+  // Only a nudge or a wait moves or joins drops, and a refusal changes nothing.
+  claim if command is not :merge(_) | :send_down(_) | :wait { identical(@window, old @window) }
   claim if fails { identical(self, old self) }
 
   match command {
@@ -199,5 +134,13 @@ fn Afternoon.obey(edit self, command: Command, edit page: Page) {
     @is_over = true
   } else if command is :wait {
     page.draw(@window)
+  }
+}
+
+// The puddle speaks as soon as all of the rain is on the sill, and that's the end.
+spec fn Turn.ends_with_the_puddle(self, later: Afternoon, is_obeyed: Bool) -> Bool {
+  if is_obeyed {
+    farewell.last_word.calls.size == Int(later.window.is_clear())
+      and later.is_over == (@earlier.is_over or @command is :quit or later.window.is_clear())
   }
 }

@@ -1,6 +1,18 @@
 // Nudging drops together, or down to the sill.
 part of afternoon
 
+// `nudge them` leaves one drop of exactly them and the others in their drops.
+spec fn Turn.nudges_them_into_one_drop(self, later: Afternoon, is_obeyed: Bool) -> Bool {
+  them = @earlier.them()
+  pane = later.window
+  if @command == :merge([:them]) and them.first() is some(first) {
+    is_obeyed and pane.position(first) is :glass(_) and every name: Name {
+      (pane.position(name) == pane.position(first))
+        == (them.has(name) or @earlier.window.companions(them).has(name))
+    }
+  }
+}
+
 spec fn is_at_any(pane: Window, name: Name, spots: [Spot]) -> Bool {
   pane.position(name) is :glass(spot) and spots.has(spot)
 }

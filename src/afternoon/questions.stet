@@ -22,6 +22,21 @@ fn Afternoon.subject(self, topic: Topic) -> Subject {
   }
 }
 
+// Life stories are asked for once, and refused only if one of those named isn't on the glass.
+spec fn Turn.tells_stories_once(self, is_obeyed: Bool) -> Bool {
+  if @command is :interview(parties) {
+    is_obeyed == @earlier.are_present(parties)
+      and Afternoon.tell_stories.calls.size == Int(is_obeyed)
+  }
+}
+
+// They're told by the drops that were named, as those were at the start of the turn.
+spec fn Turn.wants_stories_of(self, now: Afternoon, spots: [Spot]) -> Bool {
+  @command is :interview(parties)
+    and identical(now.window, @earlier.window)
+    and are_drops_of(@earlier.window, @earlier.meant_by(parties), spots)
+}
+
 fn Afternoon.tell_stories(self, spots: [Spot], edit page: Page) {
   claim Page.quote.calls.size == spots.size
   claim before Page.quote(_, speech) {
@@ -30,6 +45,32 @@ fn Afternoon.tell_stories(self, spots: [Spot], edit page: Page) {
   }
 
   for spot in spots { page.quote(voice.autobiography(@window.inside(spot))) }
+}
+
+// A question is put once. It's refused only if one of those named isn't on the glass, or if it's
+// about a raindrop that hasn't landed.
+spec fn Turn.asks_named_drops_once(self, is_obeyed: Bool) -> Bool {
+  if @command is :ask(parties, topic) {
+    is_obeyed == (@earlier.are_present(parties) and not is_overhead(@earlier.window, topic))
+      and Afternoon.ask.calls.size == Int(is_obeyed)
+  }
+}
+
+// It goes to the drops that were named, and is about the topic that was found.
+spec fn Turn.is_put_to(self, now: Afternoon, spots: [Spot], subject: Subject) -> Bool {
+  @command is :ask(parties, topic)
+    and identical(now.window, @earlier.window)
+    and are_drops_of(@earlier.window, @earlier.meant_by(parties), spots)
+    and is_about(@earlier.window, topic, subject)
+}
+
+// Just the named drops answer or tell their stories, and at a refusal nobody speaks.
+spec fn Turn.lets_nobody_else_speak(self, is_obeyed: Bool) -> Bool {
+  if not is_obeyed {
+    Page.quote never called
+  } else if @command is :ask(parties, _) | :interview(parties) and parties.size > 0 {
+    @earlier.drops_of(parties) returns spots and Page.quote.calls.size == spots.size
+  }
 }
 
 fn Afternoon.ask(self, spots: [Spot], subject: Subject, edit page: Page) {
@@ -53,6 +94,18 @@ fn Afternoon.ask(self, spots: [Spot], subject: Subject, edit page: Page) {
 
 fn Afternoon.labelled_answer(self, spot: Spot, subject: Subject) -> Text {
   "{@label(spot)}: {interview.answer(@window.inside(spot), subject)}"
+}
+
+// The whole window is asked once, unless the topic is a raindrop that hasn't landed.
+spec fn Turn.asks_whole_window_once(self, is_obeyed: Bool) -> Bool {
+  if @command is :ask_everyone(topic) and not is_overhead(@earlier.window, topic) {
+    is_obeyed and Afternoon.ask_everyone.calls.size == 1
+  }
+}
+
+// It's asked about the topic that was found.
+spec fn Turn.is_put_to_window(self, subject: Subject) -> Bool {
+  @command is :ask_everyone(topic) and is_about(@earlier.window, topic, subject)
 }
 
 fn Afternoon.ask_everyone(self, subject: Subject, edit page: Page) {
