@@ -32,7 +32,7 @@ fn parties_asked(words: [Text]) -> List<Party> {
 
 fn question_for(parties: [Party], phrase: [Text]) -> Command {
   topic = parse_topic(phrase) catch e {
-    if phrase.is_empty() or bare_words(phrase).has("where") { return :interview(parties) }
+    if phrase.is_empty() or stems_of(phrase).has("where") { return :interview(parties) }
     fail e
   }
 
@@ -42,14 +42,14 @@ fn question_for(parties: [Party], phrase: [Text]) -> Command {
 // The verb is the line's first word but for "and", and those who are asked come straight after it.
 // The phrase is all that follows them, in order, with nothing left out but "and".
 spec fn is_parted(typed: [Text], question: Question) -> Bool {
-  bare = typed.flat_map(word => unmarked(word))
+  bare = typed.flat_map(word => stems_without_little(word))
   verb_at = bare.find_where(word => word != "and") else return false
   start = verb_at + 1
   end = start + end_of_asked(bare[start..])
   end <= bare.size
     and question.asked == bare[start..end].filter(word => word != "and")
     and any count in 0..=typed.size {
-      front = typed[..count].flat_map(word => unmarked(word))
+      front = typed[..count].flat_map(word => stems_without_little(word))
       end <= front.size
         and question.phrase == (front[end..] + typed[count..]).filter(word => word != "and")
     }
@@ -58,14 +58,14 @@ spec fn is_parted(typed: [Text], question: Question) -> Bool {
 // Frees a question's verb and whoever is asked from any marks, as in "ask ada: was it the sea?".
 // Other commands aren't read so loosely, since they can't be undone.
 fn as_question(typed: [Text]) -> Question? {
-  claim (result is not none) == (first_unmarked(typed) is some("ask" | "interview"))
+  claim (result is not none) == (first_stem(typed) is some("ask" | "interview"))
   claim if result is some(question) { is_parted(typed, question) }
-  claim if result is some(question) { question.has_slip == has_slip(typed) }
+  claim if result is some(question) { question.has_slip == is_slip_after_verb(typed) }
 
-  verb = try first_unmarked(typed)
+  verb = try first_stem(typed)
   if verb is not "ask" | "interview" { return none }
 
-  bare = typed.flat_map(word => unmarked(word))
+  bare = typed.flat_map(word => stems_without_little(word))
   start =
     1 + (bare.find_where(word => word != "and") else panic("the verb is one of the line's words"))
   end = start + end_of_asked(bare[start..])
@@ -73,16 +73,17 @@ fn as_question(typed: [Text]) -> Question? {
   // Later words keep their marks, since "b;" isn't an initial.
   var count: Size = 0, front = List<Text>()
   while front.size < end {
-    invariant count <= typed.size and front == typed[..count].flat_map(word => unmarked(word))
+    invariant count <= typed.size
+      and front == typed[..count].flat_map(word => stems_without_little(word))
 
-    front.append(unmarked(typed[count]))
+    front.append(stems_without_little(typed[count]))
     count += 1
   }
 
   Question {
     asked: without_and(bare[start..end]),
     phrase: without_and(front[end..] + typed[count..]),
-    has_slip: is_list_broken(bare[start..]),
+    has_slip: has_slip(bare[start..]),
   }
 }
 
@@ -128,15 +129,15 @@ spec fn is_slip(words: [Text], at: Int) -> Bool {
       or (at + 2 < words.size and words[at + 1] == "and" and party_of(words[at + 2]) is not none))
 }
 
-spec fn has_slip(typed: [Text]) -> Bool {
-  bare = typed.flat_map(word => unmarked(word))
+spec fn is_slip_after_verb(typed: [Text]) -> Bool {
+  bare = typed.flat_map(word => stems_without_little(word))
   verb_at = bare.find_where(word => word != "and") else return false
   words = bare[verb_at + 1..]
   any at in 0..words.size { is_slip(words, at) }
 }
 
 // Whether the names after the verb stop at a word that seems to be meant as one of them.
-fn is_list_broken(words: [Text]) -> Bool {
+fn has_slip(words: [Text]) -> Bool {
   claim result == any at in 0..words.size { is_slip(words, at) }
 
   at = words.find_where(word => word != "and" and party_of(word) is none) else return false

@@ -2,7 +2,7 @@
 part of commands
 
 fn parse_topic(phrase: [Text]) -> Topic {
-  spec asked = bare_words(phrase)
+  spec asked = stems_of(phrase)
 
   // A question is never taken to be about a place that it didn't name.
   claim if succeeds and result is :place(place) { asked.any(word => place.is_named_by(word)) }
@@ -13,7 +13,7 @@ fn parse_topic(phrase: [Text]) -> Topic {
     succeeds and result is :place(place) and place.is_named_by(first)
   }
 
-  words = bare_words(phrase)
+  words = stems_of(phrase)
   for at, word in words {
     invariant every earlier in words[..at] {
       not Place.all.any(place => place.is_named_by(earlier))

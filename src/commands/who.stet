@@ -3,10 +3,10 @@ part of commands
 
 // `typed` begins with the verb, which may be stuck to what follows it, as in "who—agrees".
 fn parse_description(typed: [Text]) -> List<Part> {
-  words = whole_words(typed)
-  verb_at = words.find_where(word => without_ending(word) == "who")
+  words = pieces_of(typed)
+  verb_at = words.find_where(word => stem_of(word) == "who")
     else panic("the verb is one of the line's words")
-  parts = words[verb_at + 1..].split_where(word => without_ending(word) is "and" | "but")
+  parts = words[verb_at + 1..].split_where(word => stem_of(word) is "and" | "but")
   parts.map(part => parse_part(part))
 }
 
@@ -19,7 +19,7 @@ fn parse_part(words: [Text]) -> Part {
   var stance: Stance? = none, name: Name? = none, feeling: Feeling? = none, place: Place? = none
   var is_reversed = false
   for whole in words {
-    word = without_ending(whole)
+    word = stem_of(whole)
     if misleading_words.has(word) { fail Misheard.who }
     stance = stance else stance_of(word)
     name = name else Name.from_name(word)
