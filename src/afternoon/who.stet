@@ -31,6 +31,8 @@ spec fn Turn.finds_those_who_fit(self, later: Afternoon, is_obeyed: Bool) -> Boo
 }
 
 fn Afternoon.search(edit self, parts: [Part], edit page: Page) {
+  claim if fails { identical(self, old self) }
+
   for part in parts {
     if part.experience is :compared(_, name, _) and @window.position(name) == :sky {
       fail Absent.overhead(name)
