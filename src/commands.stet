@@ -7,6 +7,7 @@ import ./raindrops { Name }
 part commands/nudges
 part commands/questions
 part commands/topics
+part commands/verbs
 part commands/wait_and_quit
 part commands/who
 part commands/words
@@ -41,7 +42,12 @@ pub table Misheard | advice: Str {
 }
 
 pub fn parse(line: [u8]) -> Command {
-  spec heard = as_question(words_without_little(line))
+  spec said = cut_at_verb(words_of(line))
+  spec heard = if said is some(asking) and asking.verb is :ask {
+    some(as_question(asking))
+  } else {
+    none
+  }
 
   // A question goes to the names after the verb, and its topic is found in all the words after
   // them.
@@ -60,13 +66,11 @@ pub fn parse(line: [u8]) -> Command {
   }
 
   // A slip among those who are asked refuses a question, whatever its topic.
-  claim if heard is not none and is_slip_after_verb(words_without_little(line)) {
-    fails Misheard.ask
-  }
+  claim if heard is some(question) and question.has_slip { fails Misheard.ask }
 
   // Any other question that has a topic is never refused, or taken for another command.
   claim if heard is some(question)
-      and not is_slip_after_verb(words_without_little(line))
+      and not question.has_slip
       and parse_topic(question.phrase) returns topic {
     if question.asked is ["about" | "everyone" | "everybody" | "all"] {
       succeeds and result == :ask_everyone(topic)
@@ -80,43 +84,22 @@ pub fn parse(line: [u8]) -> Command {
     words_of(line).count(word => word is "to" | "into" | "toward" | "towards" | "with") <= 1
   }
 
-  typed = words_without_little(line)
-  if as_question(typed) is some(question) { return parse_question(question) }
-  if line.trim().is_empty() { return :wait }
-
-  words = without_and(typed)
-  verb = words.first() else fail Misheard.verb
-  rest = words[1..]
-  match verb {
-    "look" | "l" => :look
-    "wait" | "w" => if stands_alone(verb, line) { :wait } else { fail Misheard.wait }
-    "help" | "?" => :help
-    "topics" => :topics
-    "quit" | "exit" => if stands_alone(verb, line) { :quit } else { fail Misheard.quit }
-    "nudge" | "merge" => parse_nudge(rest, words_of(line).count(word => joining_words.has(word)))
-    _ if first_stem(typed) == "who" => :who(parse_description(typed))
-    else => fail Misheard.verb
-  }
-}
-
-fn first_stem(typed: [Text]) -> Text? {
-  claim result
-    == typed.flat_map(word => stems_without_little(word)).first_where(word => word != "and")
-
-  for at, word in typed {
-    invariant every earlier in typed[..at].flat_map(other => stems_without_little(other)) {
-      earlier == "and"
-    }
-
-    proof flat_map_join(typed[..at + 1], typed[at + 1..], other => stems_without_little(other))
-    prove typed.flat_map(other => stems_without_little(other))
-      == typed[..at].flat_map(other => stems_without_little(other))
-        + stems_without_little(word)
-        + typed[at + 1..].flat_map(other => stems_without_little(other))
-    if without_and(stems_without_little(word)).first() is some(first) { return first }
+  words = words_of(line)
+  sentence = cut_at_verb(words) else {
+    if line.trim().is_empty() { return :wait }
+    fail Misheard.verb
   }
 
-  none
+  match sentence.verb {
+    :look => :look
+    :wait => if stands_alone(sentence.spelling, line) { :wait } else { fail Misheard.wait }
+    :help => :help
+    :topics => :topics
+    :quit => if stands_alone(sentence.spelling, line) { :quit } else { fail Misheard.quit }
+    :nudge => parse_nudge(sentence)
+    :ask => parse_question(as_question(sentence))
+    :who => :who(parse_description(sentence))
+  }
 }
 
 // A name can be given by its initial, or as the window shows it, as in "ada+2". "ada+bram"

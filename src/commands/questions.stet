@@ -39,51 +39,50 @@ fn question_for(parties: [Party], phrase: [Text]) -> Command {
   :ask(parties, topic)
 }
 
-// The verb is the line's first word but for "and", and those who are asked come straight after it.
-// The phrase is all that follows them, in order, with nothing left out but "and".
-spec fn is_parted(typed: [Text], question: Question) -> Bool {
-  bare = typed.flat_map(word => stems_without_little(word))
-  verb_at = bare.find_where(word => word != "and") else return false
-  start = verb_at + 1
-  end = start + end_of_asked(bare[start..])
-  end <= bare.size
-    and question.asked == bare[start..end].filter(word => word != "and")
-    and any count in 0..=typed.size {
-      front = typed[..count].flat_map(word => stems_without_little(word))
+// The stems of what's stuck to the verb, and then of these words, less the little ones.
+spec fn Sentence.stems_through(self, words: [Text]) -> [Text] {
+  without_little(@stuck.map(piece => stem_of(piece)))
+    + words.flat_map(word => stems_without_little(word))
+}
+
+// Those who are asked come straight after the verb. The phrase is all
+// that follows them, in order, with nothing left out but "and" and the little words.
+spec fn is_parted(sentence: Sentence, question: Question) -> Bool {
+  words = without_little(sentence.rest)
+  stems = sentence.stems_through(words)
+  end = end_of_asked(stems)
+  end <= stems.size
+    and question.asked == stems[..end].filter(word => word != "and")
+    and any count in 0..=words.size {
+      front = sentence.stems_through(words[..count])
       end <= front.size
-        and question.phrase == (front[end..] + typed[count..]).filter(word => word != "and")
+        and question.phrase == (front[end..] + words[count..]).filter(word => word != "and")
     }
 }
 
-// Frees a question's verb and whoever is asked from any marks, as in "ask ada: was it the sea?".
-// Other commands aren't read so loosely, since they can't be undone.
-fn as_question(typed: [Text]) -> Question? {
-  claim (result is not none) == (first_stem(typed) is some("ask" | "interview"))
-  claim if result is some(question) { is_parted(typed, question) }
-  claim if result is some(question) { question.has_slip == is_slip_after_verb(typed) }
+// Frees whoever is asked from any marks, as in "ask ada: was it the sea?".
+fn as_question(sentence: Sentence) -> Question {
+  spec heard = sentence.stems_through(without_little(sentence.rest))
+  claim is_parted(sentence, result)
+  claim result.has_slip == any at in 0..heard.size { is_slip(heard, at) }
 
-  verb = try first_stem(typed)
-  if verb is not "ask" | "interview" { return none }
-
-  bare = typed.flat_map(word => stems_without_little(word))
-  start =
-    1 + (bare.find_where(word => word != "and") else panic("the verb is one of the line's words"))
-  end = start + end_of_asked(bare[start..])
+  words = without_little(sentence.rest)
+  var count: Size = 0, front = without_little(sentence.stuck.map(piece => stem_of(piece)))
+  stems = front + words.flat_map(word => stems_without_little(word))
+  end = end_of_asked(stems)
 
   // Later words keep their marks, since "b;" isn't an initial.
-  var count: Size = 0, front = List<Text>()
   while front.size < end {
-    invariant count <= typed.size
-      and front == typed[..count].flat_map(word => stems_without_little(word))
+    invariant count <= words.size and front == sentence.stems_through(words[..count])
 
-    front.append(stems_without_little(typed[count]))
+    front.append(stems_without_little(words[count]))
     count += 1
   }
 
   Question {
-    asked: without_and(bare[start..end]),
-    phrase: without_and(front[end..] + typed[count..]),
-    has_slip: has_slip(bare[start..]),
+    asked: without_and(stems[..end]),
+    phrase: without_and(front[end..] + words[count..]),
+    has_slip: has_slip(stems),
   }
 }
 
@@ -127,13 +126,6 @@ spec fn is_slip(words: [Text], at: Int) -> Bool {
     and party_of(words[at]) is none
     and (words[at - 1] == "and"
       or (at + 2 < words.size and words[at + 1] == "and" and party_of(words[at + 2]) is not none))
-}
-
-spec fn is_slip_after_verb(typed: [Text]) -> Bool {
-  bare = typed.flat_map(word => stems_without_little(word))
-  verb_at = bare.find_where(word => word != "and") else return false
-  words = bare[verb_at + 1..]
-  any at in 0..words.size { is_slip(words, at) }
 }
 
 // Whether the names after the verb stop at a word that seems to be meant as one of them.

@@ -1,12 +1,9 @@
 // Reads the description that follows `who`.
 part of commands
 
-// `typed` begins with the verb, which may be stuck to what follows it, as in "who—agrees".
-fn parse_description(typed: [Text]) -> List<Part> {
-  words = pieces_of(typed)
-  verb_at = words.find_where(word => stem_of(word) == "who")
-    else panic("the verb is one of the line's words")
-  parts = words[verb_at + 1..].split_where(word => stem_of(word) is "and" | "but")
+fn parse_description(sentence: Sentence) -> List<Part> {
+  pieces = sentence.stuck + pieces_of(without_little(sentence.rest).join(" "))
+  parts = pieces.split_where(piece => stem_of(piece) is "and" | "but")
   parts.map(part => parse_part(part))
 }
 
@@ -15,17 +12,17 @@ const misleading_words: List<Text> = [
   "hate", "hates", "hated", "dislike", "dislikes", "disliked", "neither", "nor",
 ]
 
-fn parse_part(words: [Text]) -> Part {
+fn parse_part(pieces: [Text]) -> Part {
   var stance: Stance? = none, name: Name? = none, feeling: Feeling? = none, place: Place? = none
   var is_reversed = false
-  for whole in words {
-    word = stem_of(whole)
+  for piece in pieces {
+    word = stem_of(piece)
     if misleading_words.has(word) { fail Misheard.who }
     stance = stance else stance_of(word)
     name = name else Name.from_name(word)
     feeling = feeling else described_feeling(word)
     place = place else place_of(word)
-    if word is "not" | "never" or whole.ends_with("n't") { is_reversed = true }
+    if word is "not" | "never" or piece.ends_with("n't") { is_reversed = true }
   }
 
   experience: Experience = match (stance, name, feeling, place) {

@@ -1,0 +1,93 @@
+// Finds a line's verb, which says how the rest is read.
+part of commands
+
+// A verb that allows marks may have any mark before it or stuck to it, as in "“who's afraid?”". The
+// others have to be a word by themselves, since some of them can't be undone.
+table Verb | allows_marks: Bool {
+  look     | false
+  wait     | false
+  help     | false
+  topics   | false
+  quit     | false
+  nudge    | false
+  ask      | true
+  who      | true
+}
+
+table verb_of(spelling: Str) -> Verb? {
+  "look" or "l"        => :look
+  "wait" or "w"        => :wait
+  "help"               => :help
+  "topics"             => :topics
+  "quit" or "exit"     => :quit
+  "nudge" or "merge"   => :nudge
+  "ask" or "interview" => :ask
+  "who"                => :who
+  else                 => none
+}
+
+// A line that's cut at its verb. For `ask—ada about tea`, "ada" is stuck, and "about tea" is the
+// rest.
+data Sentence {
+  words: [Text],  // the whole line
+  verb: Verb,
+  spelling: Text,     // of the verb
+  stuck: List<Text>,  // the pieces that follow the verb inside its own word
+  rest: [Text],       // the words after that one
+}
+
+spec fn is_passed_over(word: Text) -> Bool {
+  is_filler(word) or every piece in pieces_of(word) { is_filler(stem_of(piece)) }
+}
+
+// The verb is the line's first stem that isn't a filler. Returns the position of its word, and that
+// word's pieces from the verb on.
+spec fn opening(words: [Text]) -> (Int, [Text])? {
+  at = try words.find_where(word => not is_passed_over(word))
+  pieces = pieces_of(words[at])
+  first = try pieces.find_where(piece => not is_filler(stem_of(piece)))
+  (at, pieces[first..])
+}
+
+// Returns none if the line doesn't begin with a verb.
+fn cut_at_verb(words: [Text]) -> Sentence? {
+  // Just these verbs begin a question.
+  claim (result is some(sentence) and sentence.verb is :ask)
+    == (opening(words) is some((_, [first, ..])) and stem_of(first) is "ask" | "interview")
+
+  // Nothing after the verb is lost.
+  claim if result is some(sentence) {
+    opening(words) is some((at, pieces))
+      and sentence.words == words
+      and sentence.stuck == pieces[1..]
+      and sentence.rest == words[at + 1..]
+  }
+
+  var is_after_mark = false
+  for at, word in words {
+    invariant every earlier in words[..at] { is_passed_over(earlier) }
+
+    if is_filler(word) { continue }
+    pieces = pieces_of(word)
+    first = pieces.find_where(piece => not is_filler(stem_of(piece))) else {
+      is_after_mark = true
+      continue
+    }
+
+    spelling = stem_of(pieces[first])
+    verb = try verb_of(spelling)
+    if (is_after_mark or word != spelling) and not verb.allows_marks { return none }
+    return Sentence { words, verb, spelling, stuck: pieces[first + 1..], rest: words[at + 1..] }
+  }
+
+  none
+}
+
+// "&" means "and" in a question, a description or a nudge. But before a nudge's verb it's a mark,
+// which that verb doesn't allow.
+fn takes_ampersands(text: Str) -> Bool {
+  (front, _) = text.cut('&')
+  verb_in(text) is some(:ask | :who) or verb_in(front) is some(:nudge)
+}
+
+fn verb_in(text: Str) -> Verb? { cut_at_verb(split_at_spaces(text))?.verb }
