@@ -54,21 +54,21 @@ fn Afternoon.rain(edit self, edit page: Page) {
 
 // Slides a drop down by as many as `steps` rows. This is the only way to the sill.
 fn Afternoon.slide_down(edit self, start: Spot, steps: Int, edit page: Page) {
-  runner = @label(start)
+  slider = @label(start)
   var spot = start, met = List<Text>()
   for _ in 0..steps {
     ahead = window.below(spot)
     if ahead is :glass(next) and not @window.inside(next).is_empty() { met.push(@label(next)) }
     arrived = @window.slide(spot)
     :glass(next) = ahead else {
-      page.narrate("{runner} runs down the glass{gathering(met)}, and reaches the sill.")
+      page.narrate("{slider} runs down the glass{gathering(met)}, and reaches the sill.")
       return page.quote(farewell.speech(arrived))
     }
 
     spot = next
   }
 
-  page.narrate("{runner} slips a little lower{gathering(met)}.")
+  page.narrate("{slider} slips a little lower{gathering(met)}.")
 }
 
 fn gathering(met: [Text]) -> Text {

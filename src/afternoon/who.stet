@@ -55,8 +55,7 @@ fn Afternoon.who_fits(self, parts: [Part]) -> List<Name> {
 
 // The report is of exactly those who fit, and the others in their drops.
 spec fn Turn.is_reported_by(self, parts: [Part], found: [Name], brought: [Name]) -> Bool {
-  @command is :who(sought)
-    and parts == sought
+  @command == :who(parts)
     and are_found_by(@earlier.window, parts, found)
     and brought == @earlier.window.companions(found)
 }

@@ -1,7 +1,7 @@
 // Finds a line's verb, which says how the rest is read.
 part of commands
 
-// A verb that allows marks may have any mark before it or stuck to it, as in "“who's afraid?”". The
+// A verb that allows marks may have any mark before it or stuck to it, as in `“who's afraid?”`. The
 // others have to be a word by themselves, since some of them can't be undone.
 table Verb | allows_marks: Bool {
   look     | false
@@ -29,15 +29,18 @@ table verb_of(spelling: Str) -> Verb? {
 // A line that's cut at its verb. For `ask—ada about tea`, "ada" is stuck, and "about tea" is the
 // rest.
 data Sentence {
-  words: [Text],  // the whole line
   verb: Verb,
-  spelling: Text,     // of the verb
+  spelling: Text,     // the verb as the player spelled it
   stuck: List<Text>,  // the pieces that follow the verb inside its own word
   rest: [Text],       // the words after that one
+  words: [Text],      // the whole line, with any fillers before the verb
 }
 
+// The claims' own copy of `is_filler`.
+spec fn may_precede_verb(word: Str) -> Bool { word == "and" or little_words.has(word) }
+
 spec fn is_passed_over(word: Text) -> Bool {
-  is_filler(word) or every piece in pieces_of(word) { is_filler(stem_of(piece)) }
+  may_precede_verb(word) or every piece in pieces_of(word) { may_precede_verb(stem_of(piece)) }
 }
 
 // The verb is the line's first stem that isn't a filler. Returns the position of its word, and that
@@ -45,7 +48,7 @@ spec fn is_passed_over(word: Text) -> Bool {
 spec fn opening(words: [Text]) -> (Int, [Text])? {
   at = try words.find_where(word => not is_passed_over(word))
   pieces = pieces_of(words[at])
-  first = try pieces.find_where(piece => not is_filler(stem_of(piece)))
+  first = try pieces.find_where(piece => not may_precede_verb(stem_of(piece)))
   (at, pieces[first..])
 }
 
@@ -77,7 +80,7 @@ fn cut_at_verb(words: [Text]) -> Sentence? {
     spelling = stem_of(pieces[first])
     verb = try verb_of(spelling)
     if (is_after_mark or word != spelling) and not verb.allows_marks { return none }
-    return Sentence { words, verb, spelling, stuck: pieces[first + 1..], rest: words[at + 1..] }
+    return Sentence { verb, spelling, stuck: pieces[first + 1..], rest: words[at + 1..], words }
   }
 
   none

@@ -31,6 +31,7 @@ fn without_little(words: [Text]) -> List<Text> { words.filter(word => not little
 
 fn without_and(words: [Text]) -> List<Text> { words.filter(word => word != "and") }
 
+// Fillers are passed over before any verb, and among a nudge's names.
 fn is_filler(word: Str) -> Bool { word == "and" or little_words.has(word) }
 
 // A description is read in pieces, since it needs the ending of "wasn't".
