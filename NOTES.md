@@ -32,8 +32,8 @@
   or lands on, and doesn't tell its story then unless it's asked.
 - After the last raindrop lands, each wait sends the highest drop to the sill.
 - If several memories tie for the puddle's last word, it tells of the more everyday place.
-- The program ends when every raindrop is on the sill, at `quit`, or when its input ends. Drops that
-  are still on the glass then give no farewell. Nothing is saved.
+- The program ends when its input does. Then, as at `quit`, drops that are still on the glass give
+  no farewell. Nothing is saved.
 
 ### What drops say
 - "Most" is more than half, and never everyone. "All" and "none" are for three or more, and a pair
