@@ -71,16 +71,17 @@ fn cut_at_verb(words: [Text]) -> Sentence? {
     invariant every earlier in words[..at] { is_passed_over(earlier) }
 
     if is_filler(word) { continue }
-    pieces = pieces_of(word)
+    var pieces = pieces_of(word)
     first = pieces.find_where(piece => not is_filler(stem_of(piece))) else {
       is_after_mark = true
       continue
     }
 
-    spelling = stem_of(pieces[first])
+    spelling: Text = stem_of(pieces[first])
     verb = try verb_of(spelling)
     if (is_after_mark or word != spelling) and not verb.allows_marks { return none }
-    return Sentence { verb, spelling, stuck: pieces[first + 1..], rest: words[at + 1..], words }
+    stuck = pieces.split_off(first + 1)
+    return Sentence { verb, spelling, stuck, rest: words[at + 1..], words }
   }
 
   none
