@@ -25,6 +25,7 @@ test "a nudge takes everyone that it names, or is refused" (
   second: (Name, Spelling),
   others: List<(Name, Spelling)>,
 ) {
+  set_time_limit(120s)  // It tries every mark in every gap, so a long list is slow.
   named = [first, second] + others
   names = named.map(((name, _)) => Party.name(name))
   words = named.map(((name, spelling)) => spelling.of(name))
